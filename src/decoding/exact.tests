@@ -1,0 +1,30 @@
+fn reprinted(text: Str) -> Text {
+  if Exact.parse(text) is some(number) { "{number}" } else { "refused" }
+}
+
+test reprinted {
+  "12"      => "12"
+  "+100"    => "100"
+  "-0.250"  => "-0.25"
+  "-0"      => "0"
+  ".5"      => "0.5"
+  "5."      => "5"
+  "1.5e-3"  => "0.0015"
+  "1.25E+3" => "1250"
+}
+
+test "what isn't a number is refused" {
+  text = each("", "-", ".", "e3", "1e", "1e401", "1.2.3", "1,5", "--1", "-+1", ".-1", "nan", "0x10")
+  expect reprinted(text) == "refused"
+}
+
+type Milli = Decimal(3)
+type Micro = Decimal(6)
+
+fn exact(text: Str) -> Exact { Exact.parse(text) else panic("that's a number") }
+
+test "products and sums agree with fixed-point arithmetic" (a: i16, b: i16, c: i32) {
+  answer = exact("{Milli.units(a)}").times(exact("{Milli.units(b)}")).plus(exact("{c}e-2"))
+  expected = Micro.units(Int(a) * b + Int(c) * 10_000)
+  expect "{answer}" == expected.text().without_trailing_zeros()
+}

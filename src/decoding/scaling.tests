@@ -1,0 +1,47 @@
+import half { F16 }
+import ./element { Encoding }
+
+fn scaling(factor: Str, offset: Str) -> Scaling {
+  some(exact_factor) = Exact.parse(factor) else panic("that's a number")
+  some(exact_offset) = Exact.parse(offset) else panic("that's a number")
+  Scaling.of(exact_factor, exact_offset) else panic("the factor isn't zero")
+}
+
+fn shown(raw: Raw, factor: Str, offset: Str) -> Text { scaling(factor, offset).physical_text(raw) }
+
+test shown {
+  :unsigned(3), "0.1", "0"                    => "0.3"
+  :unsigned(180), "0.75", "-48"               => "87"
+  :signed(-5), "-0.0078125", "0"              => "0.0390625"
+  :unsigned(0xffff_ffff_ffff_ffff), "10", "1" => "184467440737095516151"
+  :single(0.1), "3", "0"                      => "0.3"
+  :single(1.5e-7), "1", "0"                   => "0.00000015"
+  :single(-0.0), "1", "40"                    => "40(-0)"
+  :single(F32.infinity()), "1", "0"           => "inf"
+  :single(F32.infinity()), "-2", "0"          => "-inf"
+  :single_nan(0xffff_ffff), "1", "0"          => "NaN(0xffffffff)"
+  :half(F16.from_bits(0x3e00)), "2", "1"      => "4"
+  :half(F16.from_bits(0xfc00)), "1", "0"      => "-inf"
+  :half(F16.from_bits(0x7e01)), "1", "0"      => "NaN(0x7e01)"
+}
+
+expect Scaling.of(Exact.of_int(0), Exact.of_int(1)) is none
+
+test "no two 16-bit floats are shown alike" {
+  scale = scaling("0.001", "1000")
+  var seen = Set<Text>()
+  for bits in 0..65_536 {
+    seen.add(scale.physical_text(:half(F16.from_bits(u16(bits)))))
+  }
+
+  expect seen.size == 65_536
+}
+
+test "one flipped bit always shows" (encoding: Encoding, source: [u8; 8], bit: u8) {
+  before = source[..encoding.element.size]
+  var after = copy before
+  after[Int(bit) / 8 % after.size] ^= 1 << (bit % 8)
+
+  scale = scaling("-1e-9", "1e9")
+  expect scale.physical_text(encoding.decode(before)) != scale.physical_text(encoding.decode(after))
+}
