@@ -6,3 +6,4 @@ limits src/main.stet
 
 // The layers. Each can import only the others that have an entry here, and never in a cycle.
 folder src/decoding restricted
+folder src/symbols restricted

@@ -1,0 +1,44 @@
+pub module
+
+// The addresses from `start` up to, but not including, `end`.
+pub data Span { start: Int, end: Int } where 0 <= start < end
+
+pub fn Span.size(self) -> Int { @end - @start }
+
+pub fn Span.has(self, address: Int) -> Bool { @start <= address < @end }
+
+// Both of the addresses that it shows are in the span.
+pub Span is Shown {
+  fn text(self) -> Text {
+    if @size() == 1 {
+      address_text(@start)
+    } else {
+      "{address_text(@start)}-{address_text(@end - 1)}"
+    }
+  }
+}
+
+pub fn address_text(address: Int) -> Text { "0x{address.hex(8)}" }
+
+// Reads an address in decimal, or in hex after 0x.
+pub fn parse_address(text: Str) -> Size? {
+  number = if text.lower_ascii().starts_with("0x") {
+    text[2..].parse_digits(16)
+  } else {
+    text.parse_digits(10)
+  }
+
+  Size.of(try number)
+}
+
+expect "{Span { start: 16, end: 17 }}" == "0x00000010"
+expect "{Span { start: 16, end: 20 }}" == "0x00000010-0x00000013"
+
+test parse_address {
+  "0x8000A0ff"         => 0x8000_a0ff
+  "0X10"               => 16
+  "010"                => 10
+  "0x"                 => none
+  "-1"                 => none
+  "0x7fffffffffffffff" => none
+}

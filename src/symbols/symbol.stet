@@ -1,0 +1,43 @@
+// One entry of a symbol table.
+pub module
+
+import smtp
+import decoding/element { Encoding }
+import decoding/scaling { Scaling }
+import decoding/span { Span }
+
+// The limit keeps the size of the largest map within an Int.
+pub type AxisSize = Int where 1 <= it <= 100_000_000
+
+// A map is stored a row at a time.
+pub type Shape = scalar | curve(points: AxisSize) | map(rows: AxisSize, columns: AxisSize)
+
+pub fn Shape.element_count(self) -> Int {
+  match self {
+    :scalar => 1
+    :curve(points) => points
+    :map(rows, columns) => rows * columns
+  }
+}
+
+pub data Symbol {
+  name: Text,
+  address: Size,
+  encoding: Encoding,
+  shape: Shape,
+  scaling: Scaling,
+  units: Text,
+  owner: smtp.Address,
+}
+
+// The address after the symbol's last byte.
+pub fn Symbol.end(self) -> Int {
+  claim result > @address
+  claim result - @address == @shape.element_count() * @encoding.element.size
+
+  @address + @shape.element_count() * @encoding.element.size
+}
+
+pub fn Symbol.span(self) -> Span { Span { start: @address, end: @end() } }
+
+pub fn Symbol.covers(self, address: Int) -> Bool { @address <= address < @end() }
