@@ -1,0 +1,108 @@
+// Reads a symbol table from CSV.
+pub module
+
+import csv
+import smtp
+import decoding/element { ByteOrder, ElementType, Encoding }
+import decoding/exact { Exact }
+import decoding/scaling { Scaling }
+import decoding/span
+import ./symbol { AxisSize, Shape, Symbol }
+import ./symbol_table { Overlap, SymbolTable }
+
+// The header has to name every one, or a misspelled `factor` would quietly mean 1.
+pub table Column | expected: Str {
+  name           | "a name with no control characters"
+  address        | "a number below 2^56, in decimal or in hex after 0x"
+  type           | "u8, i8, u16, i16, u32, i32, u64, i64, f16 or f32"
+  order          | "little or big"
+  factor         | "a decimal number other than 0"
+  offset         | "a decimal number"
+  units          | "text with no control characters"
+  axes           | "nothing, POINTS or ROWSxCOLUMNS, each from 1 to 100000000"
+  owner          | "one e-mail address"
+}
+
+pub type TableError =
+  | missing_column(Column)
+  | bad_cell(line: Int, column: Column, found: Text)
+  | repeated_name(line: Int, name: Text)
+
+pub TableError is Shown {
+  fn text(self) -> Text {
+    match self {
+      :missing_column(column) => "the header has no column called {column.name}"
+      :bad_cell(line, column, found) =>
+        "line {line}: {column.name} should be {column.expected}, but is \"{found}\""
+      :repeated_name(line, name) => "line {line}: there's already a symbol called {name}"
+    }
+  }
+}
+
+pub fn parse(text: Str) -> SymbolTable fails TableError | csv.ParseError | Overlap {
+  var reader = csv.named_reader(text, ',')
+  reader.rename_columns(name => name.trim().lower_ascii())
+  for column in Column.all {
+    if not reader.names.has(column.name) { fail TableError.missing_column(column) }
+  }
+
+  var symbols = List<Symbol>(), names = Set<Text>()
+  while reader.next() {
+    // Spreadsheets write these.
+    if reader.row.all(text_in_cell => text_in_cell.is_blank()) { continue }
+
+    symbol = read_symbol(reader)
+    if names.has(symbol.name) { fail TableError.repeated_name(reader.line, symbol.name) }
+    names.add(symbol.name)
+    symbols.push(symbol)
+  }
+
+  SymbolTable.of(symbols)
+}
+
+fn read_symbol(row: csv.Reader) -> Symbol {
+  name = read_cell(row, :name, text => if text.is_empty() { none } else { printable(text) })
+  address = read_cell(row, :address, text => span.parse_address(text))
+  element = read_cell(row, :type, text => ElementType.from_name(text.lower_ascii()))
+  order = read_cell(row, :order, text => parse_order(text, element))
+  offset = read_cell(row, :offset, text => parse_number(text, if_blank: 0))
+  scaling = read_cell(row, :factor, text => Scaling.of(try parse_number(text, if_blank: 1), offset))
+  units = read_cell(row, :units, text => printable(text))
+  shape = read_cell(row, :axes, text => parse_shape(text))
+  owner = read_cell(row, :owner, text => smtp.Address.parse(text))
+  Symbol { name, address, encoding: Encoding { element, order }, shape, scaling, units, owner }
+}
+
+fn read_cell<T: Owned>(row: csv.Reader, column: Column, convert: fn(Str) -> T?) -> T {
+  text = (row.get(column.name) else panic("the header was checked")).trim()
+  convert(text) else fail TableError.bad_cell(row.line, column, text)
+}
+
+// A line break or an escape in a name could pass for another part of the report.
+fn printable(text: Str) -> Text? {
+  if text.char_list().any(char => char.is_unsafe_to_print()) { none } else { text }
+}
+
+// A single byte has no order, so it needn't give one.
+fn parse_order(text: Str, element: ElementType) -> ByteOrder? {
+  if text.is_empty() and element.size == 1 {
+    :little
+  } else {
+    ByteOrder.from_name(text.lower_ascii())
+  }
+}
+
+fn parse_number(text: Str, if_blank: Int) -> Exact? {
+  if text.is_empty() { Exact.of_int(if_blank) } else { Exact.parse(text) }
+}
+
+fn parse_shape(text: Str) -> Shape? {
+  if text.is_empty() { return :scalar }
+
+  match text.lower_ascii().cut('x') {
+    (points, none) => :curve(try parse_axis_size(points))
+    (rows, some(columns)) => :map(try parse_axis_size(rows), try parse_axis_size(columns))
+  }
+}
+
+fn parse_axis_size(text: Str) -> AxisSize? { AxisSize.of(try text.trim().parse_digits(10)) }

@@ -1,0 +1,63 @@
+const header = "name,address,type,order,factor,offset,units,axes,owner\n"
+
+test "every column is read" {
+  [gain, warmup, spark] = parse(
+    header + """
+      spark,0x20,i16,big,0.25,-10,°CA,3x4,bo@example.com
+      gain,0,u8,,,,,,ann@example.com
+      warmup,16,F16,Little,2,0,%,5,ann@example.com
+      """
+  ).symbols else panic("there are three rows")
+
+  expect (gain.name, gain.address, gain.shape, gain.end()) == ("gain", 0, :scalar, 1)
+  expect gain.scaling.physical_text(:unsigned(7)) == "7"
+  expect warmup.encoding == Encoding { element: :f16, order: :little }
+  expect (warmup.shape, warmup.end()) == (:curve(5), 26)
+  expect spark.encoding == Encoding { element: :i16, order: :big }
+  expect (spark.shape, spark.end(), spark.units) == (:map(3, 4), 0x38, "°CA")
+  expect spark.scaling.physical_text(:signed(6)) == "-8.5"
+  expect spark.owner.as_str() == "bo@example.com"
+}
+
+test "a spreadsheet's export is read, with its columns in any order" {
+  text = "\u{feff}Owner, Name ,Comment,Address,Type,Order,Factor,Offset,Units,Axes\r\n"
+    + "ann@example.com, idle ,\"slow, please\",4,u16,big,,,rpm,\r\n,,,,,,,,,\r\n"
+  expect parse(text).symbols.map(symbol => symbol.name) == ["idle"]
+}
+
+fn refusal(rows: Str) -> Text {
+  _ = parse(header + rows) catch e { return "{e}" }
+  "accepted"
+}
+
+test refusal {
+  ""                                         => "accepted"
+  "a,0,u24,big,,,,,a@b.c"                    => "line 2: type should be u8, i8, u16, i16, u32, i32, u64, i64, f16 or f32, but is \"u24\""
+  "a,0,u8,,,,,,a@b.c\na,1,u8,,,,,,a@b.c"     => "line 3: there's already a symbol called a"
+  "a,0,u16,big,,,,,a@b.c\nb,1,u8,,,,,,a@b.c" => "a (0x00000000-0x00000001) overlaps b (0x00000001)"
+}
+
+fn refused_column(row: Str) -> Column? {
+  _ = parse(header + row) catch TableError.bad_cell(_, column, _) { return column }
+  none
+}
+
+test refused_column {
+  ",0,u8,,,,,,a@b.c"             => :name
+  "\"a\nb\",0,u8,,,,,,a@b.c"     => :name
+  "a,-4,u8,,,,,,a@b.c"           => :address
+  "a,0,u16,,,,,,a@b.c"           => :order
+  "a,0,u8,,0.0,,,,a@b.c"         => :factor
+  "a,0,u8,,,ten,,,a@b.c"         => :offset
+  "a,0,u8,,,,\u{1b}[2J,,a@b.c"   => :units
+  "a,0,u8,,,,,0,a@b.c"           => :axes
+  "a,0,u8,,,,,2x2x2,a@b.c"       => :axes
+  "a,0,u8,,,,,2x100000001,a@b.c" => :axes
+  "a,0,u8,,,,,,"                 => :owner
+  "a,0,u8,,,,,,a@b.c d@e.f"      => :owner
+  "a,0x100000000000000,u64,big,,,,100000000x100000000,a@b.c" => none
+}
+
+expect parse("") fails TableError.missing_column(:name)
+expect parse(header.replace("factor", "facter")) fails TableError.missing_column(:factor)
+expect parse(header + "a,0,u8") fails csv.ParseError { line: 2, .. }
