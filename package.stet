@@ -7,3 +7,4 @@ limits src/main.stet
 // The layers. Each can import only the others that have an entry here, and never in a cycle.
 folder src/decoding restricted
 folder src/symbols restricted
+folder src/comparing restricted

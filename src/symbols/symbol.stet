@@ -41,3 +41,10 @@ pub fn Symbol.end(self) -> Int {
 pub fn Symbol.span(self) -> Span { Span { start: @address, end: @end() } }
 
 pub fn Symbol.covers(self, address: Int) -> Bool { @address <= address < @end() }
+
+pub fn Symbol.element_span(self, index: Int) -> Span {
+  require 0 <= index < @shape.element_count()
+
+  start = @address + index * @encoding.element.size
+  Span { start, end: start + @encoding.element.size }
+}

@@ -1,0 +1,130 @@
+// Finds the symbols that changed, and the changed bytes that no symbol describes.
+pub module
+
+import decoding/element { Raw, is_meaning, stored_number }
+import decoding/images { Images, Side }
+import decoding/span { Span }
+import symbols/symbol { Symbol }
+import symbols/symbol_table { SymbolTable }
+
+// Both lists are in order of address.
+pub type Comparison {
+  pub readonly images: Images,
+  pub readonly changed: List<Symbol>,
+  pub readonly unmapped: List<Span>,
+}
+
+// The table was probably made for other images, or for another base address.
+pub data OutsideImage { symbol: Symbol, side: Side, base: Int, image_size: Int }
+
+pub OutsideImage is Shown {
+  fn text(self) -> Text {
+    image = if @image_size == 0 {
+      "empty"
+    } else {
+      "{Span { start: @base, end: @base + @image_size }}"
+    }
+
+    "{@symbol.name} ({@symbol.span()}) doesn't fit in the {@side} image ({image})"
+  }
+}
+
+pub fn compare(symbol_table: SymbolTable, take images: Images) -> Comparison fails OutsideImage {
+  claim succeeds == symbol_table.symbols.all(
+    symbol => (old images).has(:before, symbol.span()) and (old images).has(:after, symbol.span())
+  )
+  claim if succeeds { result.images == old images }
+
+  // A symbol is reported if and only if one of its bytes changed, and never twice.
+  claim if succeeds {
+    result.changed == symbol_table.symbols.filter(symbol => result.images.differ_in(symbol.span()))
+  }
+
+  claim if succeeds {
+    every i in 0..result.changed.size {
+      every j in i + 1..result.changed.size { result.changed[i].end() <= result.changed[j].address }
+    }
+  }
+
+  // The unmapped regions hold exactly the changed bytes that are outside every symbol.
+  claim if succeeds {
+    every address: Int {
+      result.unmapped.any(region => region.has(address))
+        == (result.images.differ_at(address)
+          and not symbol_table.symbols.any(symbol => symbol.covers(address)))
+    }
+  }
+
+  // No changed byte goes unexplained.
+  claim if succeeds {
+    every address: Int {
+      if result.images.differ_at(address) {
+        result.changed.any(symbol => symbol.covers(address))
+          or result.unmapped.any(region => region.has(address))
+      }
+    }
+  }
+
+  for symbol in symbol_table.symbols {
+    require_inside(images, :before, symbol)
+    require_inside(images, :after, symbol)
+  }
+
+  changed = symbol_table.symbols.filter(symbol => images.differ_in(symbol.span()))
+  unmapped = unmapped_regions(symbol_table, images)
+  Comparison { images, changed, unmapped }
+}
+
+fn require_inside(images: Images, side: Side, symbol: Symbol) {
+  if not images.has(side, symbol.span()) {
+    fail OutsideImage { symbol, side, base: images.base, image_size: images.bytes(side).size }
+  }
+}
+
+// Changed bytes that are next to each other make one region.
+fn unmapped_regions(symbol_table: SymbolTable, images: Images) -> List<Span> {
+  claim every address: Int {
+    result.any(region => region.has(address))
+      == (images.differ_at(address) and not symbol_table.describes(address))
+  }
+
+  var regions = List<Span>()
+  for address in images.base..images.end() {
+    if not images.differ_at(address) or symbol_table.describes(address) { continue }
+
+    if edit regions.last() is some(last) and last.end == address {
+      last.end += 1
+    } else {
+      regions.push(Span { start: address, end: address + 1 })
+    }
+  }
+
+  regions
+}
+
+// Returns a symbol's value in one image. Its elements are counted from 0, a row at a time.
+pub fn Comparison.value(self, side: Side, symbol: Symbol, index: Int) -> Raw {
+  require @images.has(side, symbol.span()), 0 <= index < symbol.shape.element_count()
+  spec size = symbol.encoding.element.size
+  spec at = symbol.address - @images.base + index * size
+  claim is_meaning(
+    result,
+    symbol.encoding.element,
+    stored_number(@images.bytes(side)[at..at + size], symbol.encoding.order),
+  )
+
+  symbol.encoding.decode(@images.bytes_in(side, symbol.element_span(index)))
+}
+
+// Returns the indexes of a symbol's elements that have a changed byte, in order.
+pub fn Comparison.changed_elements(self, symbol: Symbol) -> List<Int> {
+  claim result == range_list(0, symbol.shape.element_count())
+    .filter(index => @images.differ_in(symbol.element_span(index)))
+
+  var indexes = List<Int>()
+  for index in 0..symbol.shape.element_count() {
+    if @images.differ_in(symbol.element_span(index)) { indexes.push(index) }
+  }
+
+  indexes
+}
