@@ -8,3 +8,4 @@ limits src/main.stet
 folder src/decoding restricted
 folder src/symbols restricted
 folder src/comparing restricted
+folder src/layout restricted

@@ -1,0 +1,67 @@
+// The before-and-after grid of a map.
+import decoding/images { Side }
+import ./text_table { number_table }
+
+// A wider grid goes on below, so that it still fits in a mail.
+const columns_per_block = 8
+
+// Shows the rows and columns that have a changed cell, and their neighbors. `changed` has the
+// changed cells' indexes, counted a row at a time, and `cell_text` is given such an index.
+internal fn grid(
+  rows: Int,
+  columns: Int,
+  changed: [Int],
+  cell_text: fn(Side, Int) -> Text,
+) -> Text {
+  is_changed = Set.of(changed)
+  shown_rows = with_neighbors(changed.map(index => index / columns), rows)
+  shown_columns = with_neighbors(changed.map(index => index % columns), columns)
+
+  var blocks = List<Text>()
+  for block in shown_columns.chunks(columns_per_block) {
+    var lines = List<List<Text>>()
+    for side in Side.all {
+      lines.push(line_of("{side}", block, column => "[{column}]"))
+      for at, row in shown_rows {
+        if follows_gap(shown_rows, at) { lines.push([gap_mark]) }
+        lines.push(line_of("[{row}]", block, column => {
+          index = row * columns + column
+          mark = if is_changed.has(index) { "*" } else { "" }
+          "{mark}{cell_text(side, index)}"
+        }))
+      }
+    }
+
+    blocks.push(number_table(lines))
+  }
+
+  blocks.join("\n")
+}
+
+// It stands for rows or columns that are left out.
+const gap_mark = ".."
+
+fn follows_gap(positions: [Int], at: Int) -> Bool {
+  at > 0 and positions[at] > positions[at - 1] + 1
+}
+
+fn line_of(label: Str, columns: [Int], text_at: fn(Int) -> Text) -> List<Text> {
+  var cells: List<Text> = [label]
+  for at, column in columns {
+    if follows_gap(columns, at) { cells.push(gap_mark) }
+    cells.push(text_at(column))
+  }
+
+  cells
+}
+
+// Returns the positions on an axis that are at most one step from any of `positions`, in order.
+fn with_neighbors(positions: [Int], axis_size: Int) -> List<Int> {
+  is_listed = Set.of(positions)
+  var shown = List<Int>()
+  for at in 0..axis_size {
+    if is_listed.has(at - 1) or is_listed.has(at) or is_listed.has(at + 1) { shown.push(at) }
+  }
+
+  shown
+}

@@ -1,0 +1,69 @@
+// Explains how one symbol changed.
+import comparing/comparison { Comparison }
+import decoding/element { Encoding }
+import decoding/images { Side }
+import symbols/symbol { Shape, Symbol }
+import ./grid { grid }
+import ./text_table { number_table }
+
+internal fn explain(comparison: Comparison, symbol: Symbol) -> Text {
+  heading = "{symbol.name}: {shape_text(symbol.shape)}, {encoding_text(symbol.encoding)}, at {symbol.span()}"
+  details = match symbol.shape {
+    :scalar => scalar_change(comparison, symbol)
+    :curve(_) => curve_change(comparison, symbol)
+    :map(rows, columns) => map_change(comparison, symbol, rows, columns)
+  }
+
+  "{heading}\n{details}"
+}
+
+fn shape_text(shape: Shape) -> Text {
+  match shape {
+    :scalar => "scalar"
+    :curve(_) => "curve"
+    :map(rows, columns) => "{rows}x{columns} map"
+  }
+}
+
+fn encoding_text(encoding: Encoding) -> Text {
+  if encoding.element.size == 1 {
+    "{encoding.element}"
+  } else {
+    "{encoding.element} {encoding.order}-endian"
+  }
+}
+
+fn value_text(comparison: Comparison, side: Side, symbol: Symbol, index: Int) -> Text {
+  symbol.scaling.physical_text(comparison.value(side, symbol, index))
+}
+
+fn scalar_change(comparison: Comparison, symbol: Symbol) -> Text {
+  before = value_text(comparison, :before, symbol, 0)
+  after = value_text(comparison, :after, symbol, 0)
+  units = if symbol.units.is_empty() { "" } else { " {symbol.units}" }
+  "  {before} -> {after}{units}\n"
+}
+
+fn curve_change(comparison: Comparison, symbol: Symbol) -> Text {
+  changed = comparison.changed_elements(symbol)
+  var rows: List<List<Text>> = [["point", "before", "after"]]
+  for index in changed {
+    before = value_text(comparison, :before, symbol, index)
+    after = value_text(comparison, :after, symbol, index)
+    rows.push(["[{index}]", before, after])
+  }
+
+  total = symbol.shape.element_count().with_noun("point", "points")
+  "  {changed.size.with_commas()} of {total} changed{in_units(symbol)}\n{number_table(rows)}"
+}
+
+fn map_change(comparison: Comparison, symbol: Symbol, rows: Int, columns: Int) -> Text {
+  changed = comparison.changed_elements(symbol)
+  cells = grid(rows, columns, changed, (side, index) => value_text(comparison, side, symbol, index))
+  total = symbol.shape.element_count().with_noun("cell", "cells")
+  "  {changed.size.with_commas()} of {total} changed (marked *){in_units(symbol)}\n{cells}"
+}
+
+fn in_units(symbol: Symbol) -> Text {
+  if symbol.units.is_empty() { "" } else { ", in {symbol.units}" }
+}
