@@ -1,0 +1,13 @@
+import symbols/table_file
+
+test "an owner has one group, however their address is capitalized" {
+  symbol_table = table_file.parse("""
+    name,address,type,order,factor,offset,units,axes,owner
+    a,0,u8,,,,,,Bo@Example.com
+    b,1,u8,,,,,,ann@example.com
+    c,2,u8,,,,,,bo@example.com
+    """)
+  groups = group(symbol_table.symbols)
+    .map(owned => "{owned.owner.as_str()} {owned.symbols.map(symbol => symbol.name).join(" ")}")
+  expect groups == ["Bo@Example.com a c", "ann@example.com b"]
+}
