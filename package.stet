@@ -10,3 +10,4 @@ folder src/decoding restricted
 folder src/symbols restricted
 folder src/comparing restricted
 folder src/layout restricted
+folder src/mailing trusted

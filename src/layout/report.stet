@@ -4,6 +4,7 @@ pub module
 import comparing/comparison { Comparison }
 import comparing/owners { OwnedSymbols }
 import decoding/images { Side }
+import decoding/span { Span }
 import ./hex
 import ./symbol_change
 import ./text_table { indented_table }
@@ -15,6 +16,17 @@ pub fn full_report(comparison: Comparison, names: ImageNames) -> Text {
   var sections: List<Text> = [summary(comparison, names)]
   for owned in owners.group(comparison.changed) { sections.push(owner_section(comparison, owned)) }
   if not comparison.unmapped.is_empty() { sections.push(unmapped_section(comparison)) }
+  sections.join("\n")
+}
+
+// The part of the report that concerns one owner. Nobody owns the unmapped regions, so every owner
+// hears of them. Their bytes are left to the hex excerpts.
+pub fn owner_report(comparison: Comparison, names: ImageNames, owned: OwnedSymbols) -> Text {
+  var sections: List<Text> = [summary(comparison, names), owner_section(comparison, owned)]
+  if not comparison.unmapped.is_empty() {
+    sections.push(unmapped_heading(comparison) + comparison.unmapped.map(region_line).join(""))
+  }
+
   sections.join("\n")
 }
 
@@ -50,12 +62,14 @@ fn unmapped_heading(comparison: Comparison) -> Text {
   "== Unmapped: {count} that no symbol describes ==\n\n"
 }
 
+fn region_line(region: Span) -> Text { "{region}: {region.size().with_noun("byte", "bytes")}\n" }
+
 const unmapped_bytes_per_line = 8
 
 fn unmapped_section(comparison: Comparison) -> Text {
   var text = unmapped_heading(comparison)
   for region in comparison.unmapped {
-    text.add("{region}: {region.size().with_noun("byte", "bytes")}\n")
+    text.add(region_line(region))
     for line in hex.line_spans(region, unmapped_bytes_per_line) {
       before = hex.hex_bytes(comparison.images.bytes_in(:before, line))
       after = hex.hex_bytes(comparison.images.bytes_in(:after, line))
