@@ -4,6 +4,7 @@ stet 55 sha384:26ddffcae810c9e652173bd82c143449b901fbec22662ef3d37be99e9c436ea6b
 limits src/main.stet
   may read args
   may edit $--out
+  may connect to $SMTP
 
 // The layers. Each can import only the others that have an entry here, and never in a cycle.
 folder src/decoding restricted

@@ -1,59 +1,95 @@
 // The command line, and the files that it names.
 import cli
 import io
+import smtp
 import system
 import comparing/comparison { Comparison }
 import decoding/images { Images }
 import decoding/span
 import layout/report { ImageNames }
+import mailing/delivery { Delivery, Mailer }
 import symbols/symbol_table { SymbolTable }
 import symbols/table_file
 
-// Explains what changed between two calibration images.
+// Explains what changed between two calibration images, and mails each owner their changes.
+// Set SMTP to the relay's HOST:PORT, and SMTP_LOGIN to USER:PASSWORD@HOST if it needs a login.
 data Options {
   before: cli.File,
   after: cli.File,
   symbols: cli.File,        // the symbol table, in CSV
   base: AddressText = "0",  // the address of each image's first byte
   out: cli.File?,           // write the report here, and not to standard output
-}
+  sender: SenderText?,      // the e-mail address that the mail comes from
+  no_tls: Bool,             // use a relay on this machine that has no TLS
+  no_mail: Bool,            // only write the report
+} where no_mail or sender is not none, "give --from to mail the owners, or else --no-mail"
 
 Options is cli.Cli {
   before as "BEFORE",
   after as "AFTER",
   symbols as "-s --symbols TABLE",
   base as "--base ADDRESS",
-  out as "-o --out REPORT"
+  out as "-o --out REPORT",
+  sender as "--from EMAIL"
 }
 
 type AddressText = Text
   where span.parse_address(it) is not none,
     "should be a number below 2^56, in decimal or in hex after 0x"
 
+type SenderText = Text where smtp.Address.parse(it) is not none, "should be an e-mail address"
+
 // The ways that a run can stop early. Each holds the message for the user.
 type Failure = refused(Text) | report_not_written(Text)
 
 fn main() -> u8 {
   options = cli.read<Options>("calexplain") catch e { return cli.report(e) }
-  run(options) catch failure {
+  deliveries = run(options) catch failure {
     return match failure {
       :refused(message) => complain(2, message)
       :report_not_written(message) => complain(3, message)
     }
   }
 
-  0
+  if deliveries.all(delivery => delivery.outcome is :sent) { 0 } else { 1 }
 }
+
+fn log(message: Str) { Log.line("calexplain: {system.unquoted_line(message)}") }
 
 fn complain(exit_code: u8, message: Str) -> u8 {
-  io.report(exit_code, "calexplain: {system.unquoted_line(message)}")
+  log(message)
+  exit_code
 }
 
-fn run(options: Options) {
+fn log_delivery(delivery: Delivery) {
+  owner = delivery.owner.as_str()
+  match delivery.outcome {
+    :sent => log("mailed {owner}")
+    :not_sent(reason) => log("{owner} wasn't mailed: {reason}")
+    :unconfirmed(reason) => log("{owner} may not have been mailed: {reason}")
+  }
+}
+
+fn run(options: Options) -> List<Delivery> {
+  claim if options.no_mail { Mailer.mail_owners never called }
+  claim before Mailer.mail_owners(_, _, _, _) { write_report returned _ }
+  claim never uses network except [Mailer.mail_owners]
+
   refuse_to_overwrite_inputs(options)
+  chosen_mailer = if options.no_mail { none } else { some(set_up_mail(options)) }
   compared = compare_files(options)
   names = ImageNames { before: options.before.text(), after: options.after.text() }
   write_report(options.out?.path(), report.full_report(compared, names))
+
+  mailer = chosen_mailer else return []
+  if compared.changed.is_empty() { log("no symbol changed, so nobody was mailed") }
+  mailer.mail_owners(compared, names, log_delivery)
+}
+
+fn set_up_mail(options: Options) -> Mailer {
+  sender_text = options.sender else panic("the options need --from or --no-mail")
+  sender = smtp.Address.parse(sender_text) else panic("the option's type checked it")
+  Mailer.from_settings(sender, uses_tls: not options.no_tls) catch e { fail Failure.refused("{e}") }
 }
 
 fn refuse_to_overwrite_inputs(options: Options) {

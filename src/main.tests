@@ -1,6 +1,7 @@
 // These tests run the real main on a simulated machine.
 import server/scenarios {
-  CommandResult, check_all_or_nothing, read_file, remove_file, run_command, write_file,
+  CommandResult, PeerResponse, check_all_or_nothing, checkpoint, mail_relay_address, set_peer,
+  read_file, remove_file, run_command, write_file,
 }
 
 const symbols_csv = """
@@ -38,7 +39,8 @@ const expected_report = """
 
   """
 
-const compare_only = "old.bin new.bin -s symbols.csv"
+const compare_only = "old.bin new.bin -s symbols.csv --no-mail"
+const compare_and_mail = "old.bin new.bin -s symbols.csv --from tool@example.com"
 
 fn with_tool(scene: fn()) {
   files: [(Str, [u8])] = [
@@ -46,7 +48,8 @@ fn with_tool(scene: fn()) {
     ("new.bin", new_image),
     ("symbols.csv", symbols_csv.bytes),
   ]
-  scenarios.run(main, autostart: false, files: files, scene)
+  settings: [Str] = ["SMTP={mail_relay_address("relay")}"]
+  scenarios.run(main, autostart: false, settings: settings, files: files, scene)
 }
 
 fn refused(message: Str) -> CommandResult {
@@ -95,4 +98,80 @@ test "a report that can't be written has its own exit code" with scenarios {
 
 test "whatever fails, a saved report is whole" with scenarios {
   with_tool(() => check_all_or_nothing("{compare_only} -o report.txt"))
+}
+
+test "each owner of a changed symbol gets one mail, about their own" with scenarios {
+  with_tool(() => {
+    since = checkpoint()
+    expect run_command(compare_and_mail) == CommandResult {
+      stdout: expected_report,
+      stderr: "calexplain: mailed ann@example.com\ncalexplain: mailed bo@example.com\n",
+    }
+
+    expect since.outgoing_calls("MAIL").size == 2
+    [to_ann] = since.outgoing_calls("MAIL ann@example.com") else panic("Ann gets one mail")
+    [to_bo] = since.outgoing_calls("MAIL bo@example.com") else panic("Bo gets one mail")
+    expect to_ann.contains("800 -> 850 rpm") and not to_ann.contains("warmup")
+    expect to_bo.contains("warmup") and not to_bo.contains("idle_speed")
+    expect to_ann.contains("0x00000006: 1 byte") and to_bo.contains("0x00000006: 1 byte")
+  })
+}
+
+test "nobody is mailed without a written report and a changed symbol" with scenarios {
+  with_tool(() => {
+    since = checkpoint()
+    expect run_command("{compare_and_mail} --no-mail") == CommandResult { stdout: expected_report }
+    expect run_command("{compare_and_mail} -o missing/report.txt").exit_code == 3
+
+    write_file("new.bin", old_image + [0])
+    only_unmapped = run_command(compare_and_mail)
+    expect only_unmapped.exit_code == 0 and only_unmapped.stdout.contains("0x00000008: 1 byte")
+    expect only_unmapped.stderr == "calexplain: no symbol changed, so nobody was mailed\n"
+    expect since.outgoing_calls("MAIL").is_empty()
+  })
+}
+
+test "wrong mail settings are refused before any work" with scenarios {
+  with_tool(() => {
+    expect run_command("old.bin new.bin -s symbols.csv").stderr.contains("give --from")
+    expect run_command("old.bin new.bin -s symbols.csv --from me").stderr.contains("e-mail address")
+
+    no_relay = run_command("SMTP=nowhere {compare_and_mail}")
+    expect (no_relay.exit_code, no_relay.stdout) == (2, "")
+    expect no_relay.stderr.contains("SMTP must be HOST:PORT")
+
+    stray_login = run_command("SMTP_LOGIN=me:hunter2@other.example {compare_and_mail}")
+    expect (stray_login.exit_code, stray_login.stdout) == (2, "")
+    expect stray_login.stderr.contains("SMTP_LOGIN") and not stray_login.stderr.contains("hunter2")
+  })
+}
+
+test "the report survives a relay that's down, and each owner who was missed is named"
+    with scenarios {
+  with_tool(() => {
+    set_peer("relay", :down)
+    missed = "wasn't mailed: can't connect to the relay: connection refused"
+    expect run_command(compare_and_mail) == CommandResult {
+      exit_code: 1,
+      stdout: expected_report,
+      stderr: "calexplain: ann@example.com {missed}\ncalexplain: bo@example.com {missed}\n",
+    }
+  })
+}
+
+test "whatever fails, nobody is mailed twice, and what's said of each mail is true" with scenarios {
+  response: PeerResponse = each(:ok, :drop, :stall, :slow(1m), :status(451), :status(550))
+  with_tool(() => {
+    since = checkpoint()
+    set_peer("relay", response, optional: true)
+    ran = simulate(() => run_command("{compare_and_mail} -o report.txt"))
+    for owner in ["ann@example.com", "bo@example.com"] {
+      received = since.outgoing_calls("MAIL {owner}").size
+      expect received <= 1
+      if ran.stderr.contains("mailed {owner}\n") { expect received == 1 }
+      if ran.exit_code == 0 { expect received == 1 }
+      if received == 1 { expect read_file("report.txt") == expected_report }
+      if ran.exit_code == 1 { expect ran.stderr.contains(owner) }
+    }
+  })
 }

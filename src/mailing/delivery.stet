@@ -1,0 +1,99 @@
+// Hands the owners' mails to an SMTP relay.
+pub module
+
+import settings
+import smtp
+import comparing/comparison { Comparison }
+import comparing/owners { owner_key }
+import layout/report { ImageNames }
+import server/mail
+import ./message
+
+pub unique type Mailer { relay: mail.Relay, sender: smtp.Address }
+
+// Reads the relay's address from SMTP, and its login from SMTP_LOGIN if that's set. It doesn't
+// connect yet.
+pub fn Mailer.from_settings(sender: smtp.Address, uses_tls: Bool) -> Mailer fails BadSetting {
+  var relay = (if uses_tls { mail.relay("SMTP") } else { mail.relay_plain("SMTP") }) catch e {
+    fail BadSetting { name: "SMTP", reason: e.operator_message() }
+  }
+
+  if settings.has("SMTP_LOGIN") {
+    relay = relay.with_login_from_env("SMTP_LOGIN") catch e {
+      fail BadSetting { name: "SMTP_LOGIN", reason: e.operator_message() }
+    }
+  }
+
+  Mailer { relay, sender }
+}
+
+pub data BadSetting { name: Text, reason: Text }
+
+pub BadSetting is Shown {
+  fn text(self) -> Text { "can't use {@name}: {@reason.trim_prefix("mail: ")}" }
+}
+
+pub type Outcome =
+  | sent
+  | not_sent(reason: Text)
+  | unconfirmed(reason: Text)  // The relay may have taken the mail.
+
+pub data Delivery { owner: smtp.Address, outcome: Outcome }
+
+// Tries each owner once. A refusal of one mail doesn't hold up the rest, but a fault of the relay
+// does, since repeating a wrong password can lock the account. `tell` hears of each delivery at
+// once, so that a run that's interrupted has still said who was mailed.
+pub fn Mailer.mail_owners(
+  self,
+  comparison: Comparison,
+  names: ImageNames,
+  tell: fn(Delivery),
+) -> List<Delivery> {
+  // Every owner of a changed symbol is accounted for.
+  claim every symbol in comparison.changed {
+    result.any(delivery => owner_key(delivery.owner) == owner_key(symbol.owner))
+  }
+
+  var deliveries = List<Delivery>(), relay_fault: Text? = none
+  for owned in owners.group(comparison.changed) {
+    outcome: Outcome = if relay_fault is some(reason) {
+      :not_sent(reason)
+    } else {
+      @send(message.compose(comparison, names, @sender, owned), edit relay_fault)
+    }
+
+    delivery = Delivery { owner: owned.owner, outcome }
+    tell(delivery)
+    deliveries.push(delivery)
+  }
+
+  deliveries
+}
+
+// Sets `relay_fault` if the trouble is with the relay, and not with this mail.
+fn Mailer.send(self, letter: smtp.Mail, edit relay_fault: Text?) -> Outcome {
+  match mail.send(@relay, letter, mail.Options {}) {
+    :accepted(_) => :sent
+    :outcome_unknown(receipt) => :unconfirmed(reason_text(receipt))
+    :rejected(receipt) | :retry(receipt) => {
+      if receipt.is_server_fault { relay_fault = reason_text(receipt) }
+      :not_sent(reason_text(receipt))
+    }
+    :partly_accepted(_) => panic("a mail has one recipient")
+  }
+}
+
+fn reason_text(receipt: mail.Receipt) -> Text {
+  if receipt.connect_error is some(reason) { return "can't connect to the relay: {reason}" }
+  if receipt.code >= 400 {
+    return "the relay answered {receipt.code} {receipt.message}".trim()
+  }
+
+  // This reply was a success, and listed what the relay offers.
+  if receipt.code == 250 and receipt.stage is :hello | :tls | :sign_in {
+    return "the relay doesn't offer TLS, or doesn't offer a login by password"
+  }
+
+  details = if receipt.message.is_empty() { "" } else { ": {receipt.message}" }
+  "it stopped at the {receipt.stage.name.replace("_", " ")} step{details}"
+}
