@@ -140,6 +140,9 @@ test "wrong mail settings are refused before any work" with scenarios {
     expect (no_relay.exit_code, no_relay.stdout) == (2, "")
     expect no_relay.stderr.contains("SMTP must be HOST:PORT")
 
+    expect run_command("SMTP=far.example:25 {compare_and_mail} --no-tls")
+      == refused("can't use SMTP: without TLS, it has to be a HOST:PORT on this machine")
+
     stray_login = run_command("SMTP_LOGIN=me:hunter2@other.example {compare_and_mail}")
     expect (stray_login.exit_code, stray_login.stdout) == (2, "")
     expect stray_login.stderr.contains("SMTP_LOGIN") and not stray_login.stderr.contains("hunter2")

@@ -3,20 +3,18 @@ pub module
 
 import half { F16 }
 
-pub type Kind = unsigned | signed | half | single
-
 // The cases are named as the symbol table spells them.
-pub table ElementType | size: Int | kind: Kind {
-  u8                  | 1         | :unsigned
-  i8                  | 1         | :signed
-  u16                 | 2         | :unsigned
-  i16                 | 2         | :signed
-  u32                 | 4         | :unsigned
-  i32                 | 4         | :signed
-  u64                 | 8         | :unsigned
-  i64                 | 8         | :signed
-  f16                 | 2         | :half
-  f32                 | 4         | :single
+pub table ElementType | size: Int {
+  u8                  | 1
+  i8                  | 1
+  u16                 | 2
+  i16                 | 2
+  u32                 | 4
+  i32                 | 4
+  u64                 | 8
+  i64                 | 8
+  f16                 | 2
+  f32                 | 4
 }
 
 pub type ByteOrder = little | big

@@ -15,7 +15,14 @@ pub unique type Mailer { relay: mail.Relay, sender: smtp.Address }
 // connect yet.
 pub fn Mailer.from_settings(sender: smtp.Address, uses_tls: Bool) -> Mailer fails BadSetting {
   var relay = (if uses_tls { mail.relay("SMTP") } else { mail.relay_plain("SMTP") }) catch e {
-    fail BadSetting { name: "SMTP", reason: e.operator_message() }
+    // For a relay without TLS, the library's own message is advice for a programmer.
+    reason = if uses_tls {
+      e.operator_message()
+    } else {
+      "without TLS, it has to be a HOST:PORT on this machine"
+    }
+
+    fail BadSetting { name: "SMTP", reason }
   }
 
   if settings.has("SMTP_LOGIN") {
