@@ -5,6 +5,8 @@ limits src/main.stet
   may read args
   may edit $--out
   may connect to $SMTP
+  only src/mailing/ may use network
+  only src/main may use files
 
 // The layers. Each can import only the others that have an entry here, and never in a cycle.
 folder src/decoding restricted

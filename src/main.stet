@@ -117,6 +117,8 @@ fn read_image(file: cli.File) -> List<u8> {
 }
 
 fn write_report(out: Path?, text: Str) {
+  claim if succeeds { io.save_or_print returned _ }
+
   io.save_or_print(out, add => add(text)) catch e {
     fail Failure.report_not_written("the report wasn't written: {e}")
   }

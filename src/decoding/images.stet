@@ -24,6 +24,12 @@ pub fn Images.has(self, side: Side, span: Span) -> Bool {
 
 // A byte that only one of the images has counts as changed.
 pub fn Images.differ_at(self, address: Int) -> Bool {
+  spec at = address - @base
+  spec in_before = 0 <= at < @before.size
+  spec in_after = 0 <= at < @after.size
+  claim result
+    == if in_before and in_after { @before[at] != @after[at] } else { in_before or in_after }
+
   address >= @base and @before.get(address - @base) != @after.get(address - @base)
 }
 

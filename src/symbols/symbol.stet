@@ -45,6 +45,10 @@ pub fn Symbol.covers(self, address: Int) -> Bool { @address <= address < @end() 
 pub fn Symbol.element_span(self, index: Int) -> Span {
   require 0 <= index < @shape.element_count()
 
+  // The elements fill the symbol, one after another.
+  claim result.start == @address + index * @encoding.element.size
+  claim result.size() == @encoding.element.size and result.end <= @end()
+
   start = @address + index * @encoding.element.size
   Span { start, end: start + @encoding.element.size }
 }
