@@ -4,7 +4,7 @@
 - "Bytes that no symbol describes are listed as unmapped regions": all of them, or the changed ones? Only the changed ones are listed, since the rest would be most of an image.
 - Who hears of unmapped changes? Nobody owns them, so they're in the report and in every mail. If no symbol changed, there's no mail at all.
 - The spec names no file formats. An image is raw bytes, and the symbol table is CSV.
-- The table gives axis sizes but no axis values, so points, rows and columns go by their numbers.
+- The table gives axis sizes but no axis values, so points, rows and columns go by their numbers, from 0.
 
 ## Rules that must always hold
 1. A changed symbol is reported once, however many of its bytes changed, and an unchanged one isn't reported.
@@ -14,3 +14,15 @@
 5. A table whose entries overlap is refused before anything is compared.
 6. A change never looks like no change: two different stored values are never shown alike.
 7. Each owner is mailed once, with all of their changed symbols and nobody else's, or else I'm told that they weren't.
+
+## Other rules
+- The images may differ in size. A byte that only one has is a changed, unmapped byte.
+- A symbol that doesn't fit in both images is refused, since the table or `--base` is then wrong.
+- "Changed" goes by the bytes, so one NaN to another is a change, and so is 0 to -0. They're shown as `NaN(0xffffffff)` and `0(-0)`, where the number before `(-0)` is the offset.
+- Scaling never rounds. A float is first written with the fewest digits that identify it as a 32-bit float, so an f32 0.1 is 0.1, and an f16 0.1 is 0.099975586.
+- A curve lists only its changed points. A grid shows the rows and columns that have a change and their neighbors, eight columns at a time, with `..` for those left out.
+- Owners' addresses that differ only in case are one owner. Owners come in the order of their first changed symbol's address.
+- An excerpt has all the bytes of the owner's changed symbols, and of the unmapped regions.
+- Each mail is tried once. One that's refused doesn't stop the others, but a relay that's down or refuses the login does. Running the command again mails every owner again.
+- `--out` can't name one of the inputs.
+- An address is below 2^56, an axis has at most 100,000,000 points, and an exponent in a factor or an offset is within ±400.
