@@ -90,6 +90,12 @@ fn unmapped_regions(symbol_table: SymbolTable, images: Images) -> List<Span> {
 
   var regions = List<Span>()
   for address in images.base..images.end() {
+    // The regions so far are right for every earlier address.
+    invariant every other: Int {
+      regions.any(region => region.has(other))
+        == (other < address and images.differ_at(other) and not symbol_table.describes(other))
+    }
+
     if not images.differ_at(address) or symbol_table.describes(address) { continue }
 
     if edit regions.last() is some(last) and last.end == address {
