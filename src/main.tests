@@ -79,6 +79,8 @@ test "inputs that don't go together are refused" with scenarios {
       "idle_speed (0x00000000-0x00000001) doesn't fit in the before image (0x00000001-0x00000008)"
     )
     expect run_command("{compare_only} --base ten").exit_code == 2
+    too_high = run_command("{compare_only} --base 0x100000000000000")
+    expect too_high.exit_code == 2 and too_high.stderr.contains("should be a number below 2^56")
     expect run_command("{compare_only} -o ./new.bin") == refused("--out would overwrite new.bin")
 
     write_file("new.bin", "")

@@ -1,12 +1,12 @@
 // The two images, and the bytes at each address.
 pub module
 
-import ./span { Span }
+import ./span { Address, Span }
 
 pub type Side = before | after
 
 // Both start at the address `base`. One may be longer than the other.
-pub data Images { base: Size, before: List<u8>, after: List<u8> }
+pub data Images { base: Address, before: List<u8>, after: List<u8> }
 
 pub fn Images.bytes(self, side: Side) -> [u8] {
   match side {

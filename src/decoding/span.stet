@@ -20,15 +20,18 @@ pub Span is Shown {
 
 pub fn address_text(address: Int) -> Text { "0x{address.hex(8)}" }
 
+// Where a symbol or an image may start. A Size won't do, since it includes 2^56.
+pub type Address = Int where 0 <= it < 1 << 56
+
 // Reads an address in decimal, or in hex after 0x.
-pub fn parse_address(text: Str) -> Size? {
+pub fn parse_address(text: Str) -> Address? {
   number = if text.lower_ascii().starts_with("0x") {
     text[2..].parse_digits(16)
   } else {
     text.parse_digits(10)
   }
 
-  Size.of(try number)
+  Address.of(try number)
 }
 
 expect "{Span { start: 16, end: 17 }}" == "0x00000010"
@@ -40,5 +43,9 @@ test parse_address {
   "010"                => 10
   "0x"                 => none
   "-1"                 => none
+  "0xffffffffffffff"   => 0xff_ffff_ffff_ffff
+  "72057594037927935"  => 0xff_ffff_ffff_ffff
+  "0x100000000000000"  => none
+  "72057594037927936"  => none
   "0x7fffffffffffffff" => none
 }

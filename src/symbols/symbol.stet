@@ -4,7 +4,7 @@ pub module
 import smtp
 import decoding/element { Encoding }
 import decoding/scaling { Scaling }
-import decoding/span { Span }
+import decoding/span { Address, Span }
 
 // The limit keeps the size of the largest map within an Int.
 pub type AxisSize = Int where 1 <= it <= 100_000_000
@@ -22,7 +22,7 @@ pub fn Shape.element_count(self) -> Int {
 
 pub data Symbol {
   name: Text,
-  address: Size,
+  address: Address,
   encoding: Encoding,
   shape: Shape,
   scaling: Scaling,

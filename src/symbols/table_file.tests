@@ -43,19 +43,20 @@ fn refused_column(row: Str) -> Column? {
 }
 
 test refused_column {
-  ",0,u8,,,,,,a@b.c"             => :name
-  "\"a\nb\",0,u8,,,,,,a@b.c"     => :name
-  "a,-4,u8,,,,,,a@b.c"           => :address
-  "a,0,u16,,,,,,a@b.c"           => :order
-  "a,0,u8,,0.0,,,,a@b.c"         => :factor
-  "a,0,u8,,,ten,,,a@b.c"         => :offset
-  "a,0,u8,,,,\u{1b}[2J,,a@b.c"   => :units
-  "a,0,u8,,,,,0,a@b.c"           => :axes
-  "a,0,u8,,,,,2x2x2,a@b.c"       => :axes
-  "a,0,u8,,,,,2x100000001,a@b.c" => :axes
-  "a,0,u8,,,,,,"                 => :owner
-  "a,0,u8,,,,,,a@b.c d@e.f"      => :owner
-  "a,0x100000000000000,u64,big,,,,100000000x100000000,a@b.c" => none
+  ",0,u8,,,,,,a@b.c"                  => :name
+  "\"a\nb\",0,u8,,,,,,a@b.c"          => :name
+  "a,-4,u8,,,,,,a@b.c"                => :address
+  "a,0,u16,,,,,,a@b.c"                => :order
+  "a,0,u8,,0.0,,,,a@b.c"              => :factor
+  "a,0,u8,,,ten,,,a@b.c"              => :offset
+  "a,0,u8,,,,\u{1b}[2J,,a@b.c"        => :units
+  "a,0,u8,,,,,0,a@b.c"                => :axes
+  "a,0,u8,,,,,2x2x2,a@b.c"            => :axes
+  "a,0,u8,,,,,2x100000001,a@b.c"      => :axes
+  "a,0,u8,,,,,,"                      => :owner
+  "a,0,u8,,,,,,a@b.c d@e.f"           => :owner
+  "a,0x100000000000000,u8,,,,,,a@b.c" => :address
+  "a,0xffffffffffffff,u64,big,,,,100000000x100000000,a@b.c" => none
 }
 
 expect parse("") fails TableError.missing_column(:name)
