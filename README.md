@@ -28,7 +28,7 @@ That report includes:
     0x00000010-0x00000011: 2 bytes
       12 34 -> 9a bc
 
-To mail the owners, give `--from`, and set `SMTP` to your relay's HOST:PORT. With `SMTP=log`, each mail is printed in place of being sent:
+To mail the owners, give `--from`, and set `SMTP` to your relay's HOST:PORT. With `SMTP=log`, each mail is printed in place of being sent, so its owner is named as not mailed and the exit code is 1:
 
     SMTP=log tmp/main example/rev_a.bin example/rev_b.bin -s example/symbols.csv --from cal@example.com -o tmp/report.txt
 

@@ -133,6 +133,19 @@ test "nobody is mailed without a written report and a changed symbol" with scena
   })
 }
 
+test "a mail that's only printed isn't said to be sent" with scenarios {
+  with_tool(() => {
+    since = checkpoint()
+    ran = run_command("SMTP=log {compare_and_mail}{each("", " --no-tls")}")
+    missed = "wasn't mailed: SMTP is log, so the mail was only printed"
+    expect (ran.exit_code, ran.stdout) == (1, expected_report)
+    expect ran.stderr.lines().filter(line => line.starts_with("calexplain: "))
+      == ["calexplain: ann@example.com {missed}", "calexplain: bo@example.com {missed}"]
+    expect ran.stderr.contains("800 -> 850 rpm") and ran.stderr.contains("warmup")
+    expect since.outgoing_calls("MAIL").is_empty()
+  })
+}
+
 test "wrong mail settings are refused before any work" with scenarios {
   with_tool(() => {
     expect run_command("old.bin new.bin -s symbols.csv").stderr.contains("give --from")

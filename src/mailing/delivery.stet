@@ -9,7 +9,8 @@ import layout/report { ImageNames }
 import server/mail
 import ./message
 
-pub unique type Mailer { relay: mail.Relay, sender: smtp.Address }
+// With SMTP=log, the relay prints each mail and then answers as if it had accepted it.
+pub unique type Mailer { relay: mail.Relay, sender: smtp.Address, only_prints: Bool }
 
 // Reads the relay's address from SMTP, and its login from SMTP_LOGIN if that's set. It doesn't
 // connect yet.
@@ -31,7 +32,8 @@ pub fn Mailer.from_settings(sender: smtp.Address, uses_tls: Bool) -> Mailer fail
     }
   }
 
-  Mailer { relay, sender }
+  address = settings.text("SMTP") catch _ { panic("the relay was just read from it") }
+  Mailer { relay, sender, only_prints: address is some(text) and text == "log" }
 }
 
 pub data BadSetting { name: Text, reason: Text }
@@ -80,6 +82,7 @@ pub fn Mailer.mail_owners(
 // Sets `relay_fault` if the trouble is with the relay, and not with this mail.
 fn Mailer.send(self, letter: smtp.Mail, edit relay_fault: Text?) -> Outcome {
   match mail.send(@relay, letter, mail.Options {}) {
+    :accepted(_) if @only_prints => :not_sent("SMTP is log, so the mail was only printed")
     :accepted(_) => :sent
     :outcome_unknown(receipt) => :unconfirmed(reason_text(receipt))
     :rejected(receipt) | :retry(receipt) => {
