@@ -42,9 +42,13 @@ pub spec fn is_meaning(raw: Raw, element: ElementType, number: Int) -> Bool {
     :i32 => raw is :signed(n) and n == twos_complement(number, 0x8000_0000)
     :i64 => raw is :signed(n) and n == twos_complement(number, 1 << 63)
     :f16 => raw is :half(x) and x.bits() == number
-    :f32 => (raw is :single(x) and x.bits() == number) or (raw is :single_nan(n) and n == number)
+    :f32 if spells_single_nan(number) => raw is :single_nan(n) and n == number
+    :f32 => raw is :single(x) and x.bits() == number
   }
 }
+
+// IEEE 754: whatever its sign, a NaN has an exponent of all ones and a fraction that isn't 0.
+spec fn spells_single_nan(number: Int) -> Bool { number % 0x8000_0000 > 0x7f80_0000 }
 
 spec fn twos_complement(number: Int, sign_bit: Int) -> Int {
   if number < sign_bit { number } else { number - 2 * sign_bit }

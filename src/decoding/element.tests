@@ -23,6 +23,17 @@ test "floats are read as IEEE 754 has them" {
   expect decoded(:f32, :big, [0xff, 0xff, 0xff, 0xff]) == :single_nan(0xffff_ffff)
 }
 
+test "only a NaN's bits are read as a NaN" {
+  expect decoded(:f32, :big, [0, 0, 0, 0]) == :single(0.0)
+  expect decoded(:f32, :big, [0x80, 0, 0, 0]) is :single(zero) and zero.bits() == 0x8000_0000
+  expect decoded(:f32, :big, [0, 0, 0, 1]) is :single(tiny) and tiny > 0.0
+  expect decoded(:f32, :big, [0x7f, 0x7f, 0xff, 0xff]) == :single(F32.max_value())
+  expect decoded(:f32, :big, [0x7f, 0x80, 0, 0]) == :single(F32.infinity())
+  expect decoded(:f32, :big, [0xff, 0x80, 0, 0]) == :single(-F32.infinity())
+  expect decoded(:f32, :big, [0x7f, 0x80, 0, 1]) == :single_nan(0x7f80_0001)
+  expect decoded(:f32, :big, [0xff, 0x80, 0, 1]) == :single_nan(0xff80_0001)
+}
+
 test "any element is encoded as the bytes that it came from" (encoding: Encoding, source: [u8; 8]) {
   bytes = source[..encoding.element.size]
   expect encoding.encode(encoding.decode(bytes)) == bytes
