@@ -17,6 +17,9 @@ pub table ElementType | size: Int {
   f32                 | 4
 }
 
+// Code and claims both go by the sizes above, so this says that each is what its type's name says.
+claim every element: ElementType { element.name[1..] == "{8 * element.size}" }
+
 pub type ByteOrder = little | big
 
 // An element's value before it's scaled. An F32 forgets which NaN it is, so those keep their bits

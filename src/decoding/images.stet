@@ -9,6 +9,8 @@ pub type Side = before | after
 pub data Images { base: Address, before: List<u8>, after: List<u8> }
 
 pub fn Images.bytes(self, side: Side) -> [u8] {
+  claim result == if side is :before { @before } else { @after }
+
   match side {
     :before => @before
     :after => @after
@@ -19,6 +21,8 @@ pub fn Images.bytes(self, side: Side) -> [u8] {
 pub fn Images.end(self) -> Int { @base + max(@before.size, @after.size) }
 
 pub fn Images.has(self, side: Side, span: Span) -> Bool {
+  claim result == every address in span.start..span.end { 0 <= address - @base < @bytes(side).size }
+
   @base <= span.start and span.end <= @base + @bytes(side).size
 }
 
@@ -36,6 +40,9 @@ pub fn Images.differ_at(self, address: Int) -> Bool {
 // Returns as much of the span as that image has, which is less if the image ends first.
 pub fn Images.bytes_in(self, side: Side, span: Span) -> [u8] {
   require span.start >= @base
+  spec from = span.start - @base
+  claim result.size == max(0, min(span.size(), @bytes(side).size - from))
+  claim every at, byte in result { byte == @bytes(side)[from + at] }
 
   bytes = @bytes(side)
   bytes[min(span.start - @base, bytes.size)..min(span.end - @base, bytes.size)]

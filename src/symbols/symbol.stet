@@ -34,6 +34,12 @@ pub data Symbol {
 pub fn Symbol.end(self) -> Int {
   claim result > @address
   claim result - @address == @shape.element_count() * @encoding.element.size
+  claim result - @address
+    == @encoding.element.size * match @shape {
+      :scalar => 1
+      :curve(points) => points
+      :map(rows, columns) => rows * columns
+    }
 
   @address + @shape.element_count() * @encoding.element.size
 }
