@@ -42,6 +42,11 @@ pub fn group(symbols: [Symbol]) -> List<OwnedSymbols> {
         == symbols.filter(symbol => owner_key(symbol.owner) == owner_key(owned.owner))
   }
 
+  // So the groups together have each symbol as often as it was given.
+  claim every symbol in symbols {
+    result.sum(owned => owned.symbols.count_of(symbol)) == symbols.count_of(symbol)
+  }
+
   by_owner = symbols.group_by(symbol => owner_key(symbol.owner))
   by_owner.map((_, owned) => OwnedSymbols { owner: owned[0].owner, symbols: owned })
 }

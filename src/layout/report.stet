@@ -3,25 +3,64 @@ pub module
 
 import comparing/comparison { Comparison }
 import comparing/owners { OwnedSymbols }
-import decoding/images { Side }
+import decoding/images { Images, Side }
 import decoding/span { Span }
 import ./hex
-import ./symbol_change
+import ./symbol_change { explain }
 import ./text_table { indented_table }
 
 // What the two images are called.
 pub data ImageNames { before: Text, after: Text }
 
 pub fn full_report(comparison: Comparison, names: ImageNames) -> Text {
+  // After the summary, each owner has one section. The unmapped regions come last.
+  spec owner_sections =
+    owners.group(comparison.changed).map(owned => owner_section(comparison, owned))
+  spec unmapped = if comparison.unmapped.is_empty() { [] } else { [unmapped_section(comparison)] }
+  claim result == ([summary(comparison, names)] + owner_sections + unmapped).join("\n")
+
+  // No changed symbol is left out.
+  claim every symbol in comparison.changed { result.contains(explain(comparison, symbol)) }
+
   var sections: List<Text> = [summary(comparison, names)]
-  for owned in owners.group(comparison.changed) { sections.push(owner_section(comparison, owned)) }
+  groups = owners.group(comparison.changed)
+  sections += groups.map(owned => owner_section(comparison, owned))
   if not comparison.unmapped.is_empty() { sections.push(unmapped_section(comparison)) }
+
+  prove every at, owned in groups { sections[at + 1] == owner_section(comparison, owned) }
+  prove every at, owned in groups {
+    every symbol in owned.symbols { sections.join("\n").contains(explain(comparison, symbol)) }
+  } by {
+    joining_keeps(sections, at + 1, explain(comparison, symbol))
+  }
+
   sections.join("\n")
+}
+
+// What one of the sections contains is still there when they're joined.
+proof fn joining_keeps(sections: [[u8]], at: Int, piece: [u8]) {
+  require 0 <= at < sections.size, sections[at].contains(piece)
+  claim sections.join("\n").contains(piece)
+
+  prove every section in sections { sections.join("\n").contains(section) }
 }
 
 // The part of the report that concerns one owner. Nobody owns the unmapped regions, so every owner
 // hears of them. Their bytes are left to the hex excerpts.
 pub fn owner_report(comparison: Comparison, names: ImageNames, owned: OwnedSymbols) -> Text {
+  // It has no other owner's section, and lists each unmapped region once.
+  spec start = summary(comparison, names) + "\n" + owner_section(comparison, owned)
+  spec regions = comparison.unmapped.map(region => region_line(region)).join("")
+  claim result
+    == if comparison.unmapped.is_empty() {
+      start
+    } else {
+      start + "\n" + unmapped_heading(comparison) + regions
+    }
+
+  // None of the owner's symbols is left out.
+  claim every symbol in owned.symbols { result.contains(explain(comparison, symbol)) }
+
   var sections: List<Text> = [summary(comparison, names), owner_section(comparison, owned)]
   if not comparison.unmapped.is_empty() {
     sections.push(unmapped_heading(comparison) + comparison.unmapped.map(region_line).join(""))
@@ -31,6 +70,9 @@ pub fn owner_report(comparison: Comparison, names: ImageNames, owned: OwnedSymbo
 }
 
 fn summary(comparison: Comparison, names: ImageNames) -> Text {
+  claim result.ends_with("The images are identical.\n")
+    == (comparison.changed.is_empty() and comparison.unmapped.is_empty())
+
   images = indented_table(
     [image_row(comparison, :before, names.before), image_row(comparison, :after, names.after)],
     [:left, :left, :right],
@@ -51,8 +93,14 @@ fn image_row(comparison: Comparison, side: Side, name: Str) -> List<Text> {
 }
 
 fn owner_section(comparison: Comparison, owned: OwnedSymbols) -> Text {
+  // It explains each of the owner's symbols once, and no others.
+  spec heading =
+    "== {owned.owner.as_str()}: {owned.symbols.size.with_noun("changed symbol")} ==\n\n"
+  claim result == heading + owned.symbols.map(symbol => explain(comparison, symbol)).join("\n")
+  claim every symbol in owned.symbols { result.contains(explain(comparison, symbol)) }
+
   count = owned.symbols.size.with_noun("changed symbol", "changed symbols")
-  changes = owned.symbols.map(symbol => symbol_change.explain(comparison, symbol))
+  changes = owned.symbols.map(symbol => explain(comparison, symbol))
   "== {owned.owner.as_str()}: {count} ==\n\n{changes.join("\n")}"
 }
 
@@ -67,6 +115,12 @@ fn region_line(region: Span) -> Text { "{region}: {region.size().with_noun("byte
 const unmapped_bytes_per_line = 8
 
 fn unmapped_section(comparison: Comparison) -> Text {
+  // Each region is there once, with all of its bytes in both images.
+  claim result
+    == unmapped_heading(comparison) + comparison.unmapped.flat_map(
+      region => region_line(region) + byte_changes(comparison.images, region)
+    )
+
   var text = unmapped_heading(comparison)
   for region in comparison.unmapped {
     text.add(region_line(region))
@@ -78,4 +132,14 @@ fn unmapped_section(comparison: Comparison) -> Text {
   }
 
   text
+}
+
+spec fn byte_changes(images: Images, region: Span) -> [u8] {
+  hex.lines_of(region, unmapped_bytes_per_line).flat_map(
+    line => "  "
+      + hex.hex_of(images, :before, line)
+      + " -> "
+      + hex.hex_of(images, :after, line)
+      + "\n"
+  )
 }
