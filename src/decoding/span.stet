@@ -18,7 +18,13 @@ pub Span is Shown {
   }
 }
 
-pub fn address_text(address: Int) -> Text { "0x{address.hex(8)}" }
+pub fn address_text(address: Int) -> Text {
+  claim if address >= 0 {
+    result.starts_with("0x") and result[2..].parse_digits(16) == address
+  }
+
+  "0x{address.hex(8)}"
+}
 
 // Where a symbol or an image may start. A Size won't do, since it includes 2^56.
 pub type Address = Int where 0 <= it < 1 << 56

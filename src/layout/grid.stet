@@ -57,6 +57,10 @@ fn line_of(label: Str, columns: [Int], text_at: fn(Int) -> Text) -> List<Text> {
 
 // Returns the positions on an axis that are at most one step from any of `positions`, in order.
 fn with_neighbors(positions: [Int], axis_size: Int) -> List<Int> {
+  // So no changed cell's row or column is left out, or shown twice.
+  claim result
+    == range_list(0, axis_size).filter(at => positions.any(near => at - 1 <= near <= at + 1))
+
   is_listed = Set.of(positions)
   var shown = List<Int>()
   for at in 0..axis_size {

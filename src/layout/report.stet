@@ -4,7 +4,7 @@ pub module
 import comparing/comparison { Comparison }
 import comparing/owners { OwnedSymbols }
 import decoding/images { Images, Side }
-import decoding/span { Span }
+import decoding/span { Span, address_text }
 import ./hex
 import ./symbol_change { explain }
 import ./text_table { indented_table }
@@ -110,7 +110,12 @@ fn unmapped_heading(comparison: Comparison) -> Text {
   "== Unmapped: {count} that no symbol describes ==\n\n"
 }
 
-fn region_line(region: Span) -> Text { "{region}: {region.size().with_noun("byte", "bytes")}\n" }
+fn region_line(region: Span) -> Text {
+  claim result.starts_with(address_text(region.start))
+  claim result.ends_with(": {(region.end - region.start).with_noun("byte")}\n")
+
+  "{region}: {region.size().with_noun("byte", "bytes")}\n"
+}
 
 const unmapped_bytes_per_line = 8
 

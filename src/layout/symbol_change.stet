@@ -7,6 +7,16 @@ import ./grid { grid }
 import ./text_table { number_table }
 
 internal fn explain(comparison: Comparison, symbol: Symbol) -> Text {
+  claim result.starts_with("{symbol.name}: ")
+
+  // A scalar goes from its value in the first image to its value in the second.
+  claim if symbol.shape is :scalar {
+    before = symbol.scaling.physical_text(comparison.value(:before, symbol, 0))
+    after = symbol.scaling.physical_text(comparison.value(:after, symbol, 0))
+    units = if symbol.units.is_empty() { "" } else { " {symbol.units}" }
+    result.ends_with("\n  {before} -> {after}{units}\n")
+  }
+
   heading = "{symbol.name}: {shape_text(symbol.shape)}, {encoding_text(symbol.encoding)}, at {symbol.span()}"
   details = match symbol.shape {
     :scalar => scalar_change(comparison, symbol)

@@ -44,7 +44,11 @@ pub fn Symbol.end(self) -> Int {
   @address + @shape.element_count() * @encoding.element.size
 }
 
-pub fn Symbol.span(self) -> Span { Span { start: @address, end: @end() } }
+pub fn Symbol.span(self) -> Span {
+  claim every address: Int { result.has(address) == @covers(address) }
+
+  Span { start: @address, end: @end() }
+}
 
 pub fn Symbol.covers(self, address: Int) -> Bool { @address <= address < @end() }
 
