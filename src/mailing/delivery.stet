@@ -63,8 +63,40 @@ pub fn Mailer.mail_owners(
     result.any(delivery => owner_key(delivery.owner) == owner_key(symbol.owner))
   }
 
+  // Each mail is the one that was composed for an owner's group.
+  claim before mail.send(_, letter, _) {
+    any owned in owners.group(comparison.changed) {
+      letter == message.compose(comparison, names, @sender, owned)
+    }
+  }
+
+  // Nobody is mailed twice.
+  claim before mail.send(_, letter, _) {
+    every mail.send(_, earlier, _) returned _ { recipient_key(earlier) != recipient_key(letter) }
+  }
+
+  // An owner counts as mailed only if the relay accepted a mail to them.
+  claim every delivery in result {
+    if delivery.outcome is :sent {
+      not @only_prints and any mail.send(_, letter, _) returned answer {
+        answer is :accepted(_) and recipient_key(letter) == owner_key(delivery.owner)
+      }
+    }
+  }
+
+  // Every owner is tried, unless there was a fault of the relay.
+  claim has_relay_failed() or every delivery in result { was_tried(delivery.owner) }
+
   var deliveries = List<Delivery>(), relay_fault: Text? = none
-  for owned in owners.group(comparison.changed) {
+  groups = owners.group(comparison.changed)
+  for at, owned in groups {
+    invariant every mail.send(_, earlier, _) returned _ {
+      any done in 0..at { recipient_key(earlier) == owner_key(groups[done].owner) }
+    }
+
+    invariant (relay_fault is not none) == has_relay_failed()
+    invariant has_relay_failed() or every delivery in deliveries { was_tried(delivery.owner) }
+
     outcome: Outcome = if relay_fault is some(reason) {
       :not_sent(reason)
     } else {
@@ -77,6 +109,20 @@ pub fn Mailer.mail_owners(
   }
 
   deliveries
+}
+
+spec fn recipient_key(letter: smtp.Mail) -> [u8] {
+  if letter.to is [only] { owner_key(only.address) } else { [] }
+}
+
+spec fn was_tried(owner: smtp.Address) -> Bool {
+  any mail.send(_, letter, _) returned _ { recipient_key(letter) == owner_key(owner) }
+}
+
+spec fn has_relay_failed() -> Bool {
+  any mail.send(_, _, _) returned answer {
+    answer is :rejected(receipt) | :retry(receipt) and receipt.is_server_fault
+  }
 }
 
 // Sets `relay_fault` if the trouble is with the relay, and not with this mail.

@@ -16,6 +16,14 @@ internal fn compose(
   claim result.to.size == 1 and result.to[0].address == owned.owner
   claim result.cc.is_empty() and result.bcc.is_empty()
 
+  // It has the owner's part of the report, and their excerpt of each image under the right name.
+  claim result.text == report.owner_report(comparison, names, owned)
+  claim result.attachments is [first, second]
+    and first.name == "before-hex.txt"
+    and first.bytes == hex.excerpt_of(comparison, :before, owned.symbols)
+    and second.name == "after-hex.txt"
+    and second.bytes == hex.excerpt_of(comparison, :after, owned.symbols)
+
   text = report.owner_report(comparison, names, owned)
   Mail {
     sender: Mailbox { name: "", address: sender },
