@@ -43,6 +43,13 @@ type SenderText = Text where smtp.Address.parse(it) is not none, "should be an e
 type Failure = refused(Text) | report_not_written(Text)
 
 fn main() -> u8 {
+  // The exit code says whether every owner was mailed.
+  claim every run(_) returned outcomes {
+    result == if outcomes.any(delivery => delivery.outcome is not :sent) { 1 } else { 0 }
+  }
+
+  claim if run failed _ { result >= 2 }
+
   options = cli.read<Options>("calexplain") catch e { return cli.report(e) }
   deliveries = run(options) catch failure {
     return match failure {
@@ -74,6 +81,23 @@ fn run(options: Options) -> List<Delivery> {
   claim if options.no_mail { Mailer.mail_owners never called }
   claim before Mailer.mail_owners(_, _, _, _) { write_report returned _ }
   claim never uses network except [Mailer.mail_owners]
+
+  // What's written is the whole report, and the mails are about the same comparison.
+  claim before write_report(_, text) {
+    shown = ImageNames { before: options.before.text(), after: options.after.text() }
+    last compare_files returned found and text == report.full_report(found, shown)
+  }
+
+  claim before Mailer.mail_owners(_, mailed, _, _) {
+    last compare_files returned found and identical(mailed, found)
+  }
+
+  // The owners are mailed in one pass, whose outcomes are passed on.
+  claim Mailer.mail_owners.calls.size <= 1
+  claim if succeeds { write_report returned _ }
+  claim if succeeds and not options.no_mail {
+    last Mailer.mail_owners returned outcomes and result == outcomes
+  }
 
   refuse_to_overwrite_inputs(options)
   chosen_mailer = if options.no_mail { none } else { some(set_up_mail(options)) }
