@@ -1,18 +1,27 @@
 #!/usr/bin/env python3
 """Runs the built program on two 16 MiB images with 50,000 symbols, and checks every changed value
-in the report against Python's own decoding."""
+in the report against Python's own decoding. It also checks each owner's mail, as it arrives at a
+real SMTP server on this machine."""
+import email
+import email.policy
+import html
 import math
 import os
 import random
 import re
+import socketserver
 import struct
 import subprocess
+import threading
 from fractions import Fraction
 from pathlib import Path
 
 BASE = 0x8000_0000
 IMAGE_SIZE = 16 << 20
 STRUCT_CODES = dict(u8="B", i8="b", u16="H", i16="h", u32="I", i32="i", u64="Q", i64="q", f16="e", f32="f")
+
+# These are all different people, however alike their addresses are.
+OWNERS = [f"{name}@{domain}" for name in ["ann", "anna", "a.nn", "ann+cal"] for domain in ["example.com", "example.org"]]
 
 rng = random.Random(1)
 before = rng.randbytes(IMAGE_SIZE)
@@ -24,6 +33,7 @@ for _ in range(20_000):
 
 rows = []
 expected = {}  # For each changed symbol: its format, factor, offset and changed elements.
+owned = {}  # For each owner, in the report's order: the name, start and end of each changed symbol.
 is_mapped = bytearray(IMAGE_SIZE)
 start = 0
 for number in range(50_000):
@@ -33,8 +43,9 @@ for number in range(50_000):
     layout = struct.Struct(("<" if order == "little" else ">") + STRUCT_CODES[element])
     start += rng.choice([0, 0, 1, 40])
     end = start + layout.size * math.prod(axes)
+    owner = rng.choice(OWNERS)
     rows.append(f"s{number},{BASE + start:#x},{element},{order},{factor},{offset},,"
-                f"{'x'.join(map(str, axes))},owner{number % 20}@example.com\n")
+                f"{'x'.join(map(str, axes))},{rng.choice([owner, owner.upper()])}\n")
     is_mapped[start:end] = b"\1" * (end - start)
 
     if before[start:end] != after[start:end]:
@@ -44,14 +55,42 @@ for number in range(50_000):
             if pair[0] != pair[1]:
                 changes[divmod(index, axes[1]) if len(axes) == 2 else index] = pair
         expected[f"s{number}"] = (layout, Fraction(factor), Fraction(offset), changes)
+        owned.setdefault(owner, []).append((f"s{number}", start, end))
     start = end
 
 rng.shuffle(rows)
 Path("symbols.csv").write_text("name,address,type,order,factor,offset,units,axes,owner\n" + "".join(rows))
 Path("old.bin").write_bytes(before)
 Path("new.bin").write_bytes(after)
+inbox = []
+
+
+class Relay(socketserver.StreamRequestHandler):
+    """Accepts every mail."""
+
+    timeout = 60
+
+    def handle(self):
+        recipients = []
+        self.wfile.write(b"220 ready\r\n")
+        for line in self.rfile:
+            if line.startswith(b"RCPT"):
+                recipients.append(re.search("<(.*)>", line.decode())[1].lower())
+            elif line == b"DATA\r\n":
+                self.wfile.write(b"354 go on\r\n")
+                data = b"".join(sent.removeprefix(b".") for sent in iter(self.rfile.readline, b".\r\n"))
+                inbox.append((recipients, data))
+            elif line == b"QUIT\r\n":
+                return
+            self.wfile.write(b"250 ok\r\n")
+
+
+server = socketserver.TCPServer(("127.0.0.1", 0), Relay)
+threading.Thread(target=server.serve_forever, daemon=True).start()
 report = subprocess.run(
-    [os.environ["PROGRAM"], "old.bin", "new.bin", "-s", "symbols.csv", "--base", hex(BASE), "--no-mail"],
+    [os.environ["PROGRAM"], "old.bin", "new.bin", "-s", "symbols.csv", "--base", hex(BASE),
+     "--from", "tool@example.com", "--no-tls"],
+    env={"SMTP": f"127.0.0.1:{server.server_address[1]}"},
     check=True, capture_output=True, text=True,
 ).stdout
 
@@ -100,3 +139,56 @@ for address, size in re.findall(r"^(0x\w+)\S*: (\d+) byte", report, re.MULTILINE
     unmapped += range(int(address, 16) - BASE, int(address, 16) - BASE + int(size))
 assert unmapped == [at for at in range(IMAGE_SIZE) if before[at] != after[at] and not is_mapped[at]]
 assert len(expected) > 5_000 and len(unmapped) > 5_000
+
+regions = []
+for at in unmapped:
+    if regions and regions[-1][1] == at:
+        regions[-1][1] += 1
+    else:
+        regions.append([at, at + 1])
+
+
+def lines_of(start, end, width):
+    return [slice(at, min(at + width, end)) for at in range(start, end, width)]
+
+
+def region_line(start, end):
+    if end - start == 1:
+        return f"{BASE + start:#x}: 1 byte\n"
+    return f"{BASE + start:#x}-{BASE + end - 1:#x}: {end - start} bytes\n"
+
+
+def byte_changes(start, end):
+    return "".join(f"  {before[line].hex(' ')} -> {after[line].hex(' ')}\n" for line in lines_of(start, end, 8))
+
+
+def excerpt(image, blocks):
+    return "".join(
+        f"# {title}\n" + "".join(f"{BASE + line.start:#x}  {image[line].hex(' ')}\n" for line in lines_of(start, end, 16))
+        for title, start, end in blocks
+    )
+
+
+# The report has each owner's symbols under their name, and then the bytes of every region.
+summary, *owner_sections, unmapped_section = re.split(r"\n(?=== )", report)
+assert summary.endswith(f"\n{len(expected):,} symbols and {len(regions):,} unmapped regions changed.\n"), summary
+assert len(owner_sections) == len(owned) == len(OWNERS)
+for section, (owner, symbols) in zip(owner_sections, owned.items()):
+    assert section.lower().startswith(f"== {owner}: {len(symbols):,} changed symbols ==\n"), owner
+    assert re.findall(r"^(s\d+): ", section, re.MULTILINE) == [name for name, _, _ in symbols], owner
+unmapped_heading = f"== Unmapped: {len(unmapped):,} changed bytes that no symbol describes ==\n\n"
+assert unmapped_section == unmapped_heading + "".join(region_line(*region) + byte_changes(*region) for region in regions)
+
+# Each owner has one mail, with their section, every region, and all the bytes of both.
+assert [recipients for recipients, _ in inbox] == [[owner] for owner in owned]
+region_list = unmapped_heading + "".join(region_line(*region) for region in regions)
+for section, (owner, symbols), (_, data) in zip(owner_sections, owned.items(), inbox):
+    mail = email.message_from_bytes(data, policy=email.policy.default)
+    plain, marked_up = (mail.get_body([kind]).get_content().replace("\r\n", "\n") for kind in ["plain", "html"])
+    assert plain == f"{summary}\n{section}\n{region_list}", owner
+    assert html.unescape(marked_up).strip() == f"<pre>{plain}</pre>", owner
+    blocks = symbols + [("(unmapped)", *region) for region in regions]
+    assert [(file.get_filename(), file.get_content()) for file in mail.iter_attachments()] == [
+        ("before-hex.txt", excerpt(before, blocks)),
+        ("after-hex.txt", excerpt(after, blocks)),
+    ], owner
