@@ -81,7 +81,9 @@ test "inputs that don't go together are refused" with scenarios {
     expect run_command("{compare_only} --base ten").exit_code == 2
     too_high = run_command("{compare_only} --base 0x100000000000000")
     expect too_high.exit_code == 2 and too_high.stderr.contains("should be a number below 2^56")
-    expect run_command("{compare_only} -o ./new.bin") == refused("--out would overwrite new.bin")
+    for input in ["old.bin", "new.bin", "symbols.csv"] {
+      expect run_command("{compare_only} -o ./{input}") == refused("--out would overwrite {input}")
+    }
 
     write_file("new.bin", "")
     expect run_command(compare_only)

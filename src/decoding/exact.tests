@@ -18,6 +18,12 @@ test "what isn't a number is refused" {
   expect reprinted(text) == "refused"
 }
 
+test "an exponent is within 400 either way" {
+  expect reprinted("1e400") == "1" + "0".repeat(400)
+  expect reprinted("1e-400") == "0." + "0".repeat(399) + "1"
+  expect reprinted("1e-401") == "refused"
+}
+
 type Milli = Decimal(3)
 type Micro = Decimal(6)
 

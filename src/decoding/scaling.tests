@@ -45,3 +45,17 @@ test "one flipped bit always shows" (encoding: Encoding, source: [u8; 8], bit: u
   scale = scaling("-1e-9", "1e9")
   expect scale.physical_text(encoding.decode(before)) != scale.physical_text(encoding.decode(after))
 }
+
+fn reads_back(bits: u32) -> Bool {
+  number = F32.from_bits(bits)
+  not number.is_finite() or shown(:single(number), "1", "0").to_f32() == number
+}
+
+// So no other float can be shown like it.
+test "the text of a 32-bit float reads back as that float" (sign_and_fraction: u32) {
+  for exponent in 1..255 {
+    expect reads_back((sign_and_fraction & 0x807f_ffff) | (u32(exponent) << 23))
+  }
+
+  expect reads_back(sign_and_fraction & 0x007f_ffff)
+}

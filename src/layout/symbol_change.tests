@@ -41,3 +41,59 @@ test "a map is stored a row at a time" {
 
     """
 }
+
+type SmallAxis = Int where 1 <= it <= 12
+
+// The value at each index is that index, and a changed one has 100 added.
+fn explained_changes(axes: Str, size: Int, changed: [Int]) -> Text {
+  before = List.filled_by(size, at => u8(at))
+  after = List.filled_by(size, at => u8(if changed.has(at) { at + 100 } else { at }))
+  explained("s,0,u8,,,,,{axes}", before, after)
+}
+
+fn picked(size: Int, first: u8, others: [u8]) -> List<Int> {
+  Set.of(([first] + others).map(pick => Int(pick) % size)).keys().sorted()
+}
+
+test "a curve lists each changed point, and no other" (points: SmallAxis, pick: u8, picks: [u8]) {
+  changed = picked(points, pick, picks)
+  rows = explained_changes("{points}", points, changed)
+    .lines()[3..]
+    .map(line => line.words().list().join(" "))
+  expect rows == changed.map(at => "[{at}] {at} {at + 100}")
+}
+
+test "each cell of a grid has the value for its side, row and column" (
+  rows: SmallAxis,
+  columns: SmallAxis,
+  pick: u8,
+  picks: [u8],
+) {
+  changed = picked(rows * columns, pick, picks)
+  var headings = List<Text>(), marked = List<(Text, Int)>()
+  for line in explained_changes("{rows}x{columns}", rows * columns, changed).lines()[2..] {
+    words = line.words().map(word => copy word.trim_chars(ascii_set("[]")))
+    if words.size < 2 { continue }
+    if words[0] is "before" | "after" {
+      headings = words
+      continue
+    }
+
+    for at in 1..words.size {
+      if headings[at] == ".." { continue }
+      (some(row), some(column)) =
+        (words[0].to_int(), headings[at].to_int()) else panic("they're numbered")
+      index = row * columns + column
+      if changed.has(index) {
+        expect words[at] == "*{if headings[0] == "after" { index + 100 } else { index }}"
+        marked.push((headings[0], index))
+      } else {
+        expect words[at] == "{index}"
+      }
+    }
+  }
+
+  for side in ["before", "after"] {
+    expect marked.filter(mark => mark.0 == side).map(mark => mark.1).sorted() == changed
+  }
+}
