@@ -21,7 +21,11 @@ IMAGE_SIZE = 16 << 20
 STRUCT_CODES = dict(u8="B", i8="b", u16="H", i16="h", u32="I", i32="i", u64="Q", i64="q", f16="e", f32="f")
 
 # These are all different people, however alike their addresses are.
-OWNERS = [f"{name}@{domain}" for name in ["ann", "anna", "a.nn", "ann+cal"] for domain in ["example.com", "example.org"]]
+OWNERS = [
+    f"{name}@{domain}"
+    for name in ["ann", "anna", "a.nn", "ann+cal", "ann2"]
+    for domain in ["example.com", "example.org", "mail.example.com", "example.com.au"]
+]
 
 rng = random.Random(1)
 before = rng.randbytes(IMAGE_SIZE)
@@ -87,12 +91,13 @@ class Relay(socketserver.StreamRequestHandler):
 
 server = socketserver.TCPServer(("127.0.0.1", 0), Relay)
 threading.Thread(target=server.serve_forever, daemon=True).start()
-report = subprocess.run(
+ran = subprocess.run(
     [os.environ["PROGRAM"], "old.bin", "new.bin", "-s", "symbols.csv", "--base", hex(BASE),
      "--from", "tool@example.com", "--no-tls"],
     env={"SMTP": f"127.0.0.1:{server.server_address[1]}"},
     check=True, capture_output=True, text=True,
-).stdout
+)
+report = ran.stdout
 
 
 def shown_changes(shape, lines):
@@ -181,6 +186,7 @@ assert unmapped_section == unmapped_heading + "".join(region_line(*region) + byt
 
 # Each owner has one mail, with their section, every region, and all the bytes of both.
 assert [recipients for recipients, _ in inbox] == [[owner] for owner in owned]
+assert ran.stderr.lower().splitlines() == [f"calexplain: mailed {owner}" for owner in owned], ran.stderr
 region_list = unmapped_heading + "".join(region_line(*region) for region in regions)
 for section, (owner, symbols), (_, data) in zip(owner_sections, owned.items(), inbox):
     mail = email.message_from_bytes(data, policy=email.policy.default)
