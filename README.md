@@ -58,19 +58,39 @@ It's a CSV file in UTF-8, like example/symbols.csv. The header has to name all o
 | owner | One e-mail address |
 
 ## What's proved
-For all images and symbols:
-- The comparison lists a symbol if and only if one of its bytes changed, and lists it once. The same goes for each point or cell.
-- Each stored value is decoded from all of its own bytes, in its declared type and byte order.
+These hold for all images and symbols, in any run that doesn't crash or run out of memory.
+
+The comparison, from the symbols and images as they were read:
+- It lists a symbol if and only if one of its bytes changed, and lists it once. The same goes for each point or cell.
+- Each stored value is decoded from all of its own bytes, in its declared type and byte order. A float is the one with exactly those bits, and an f32 is a NaN only if IEEE 754 says so. Scaling it and writing it as a number are only tested.
 - Decoding any element and encoding it again gives the same bytes, even for a NaN.
 - The unmapped regions hold exactly the changed bytes that are outside every symbol.
 - Symbols are refused as overlapping if and only if two share a byte, and a comparison can't be given any that do.
-- Each owner has one group, with all of their changed symbols and nobody else's, and the mail for a group is addressed to that owner alone.
+
+The report, up to the text that's handed over to be written:
+- It has one entry for each changed symbol, which starts with its name, in its owner's section. A scalar's entry ends with its value before and its value after. The tables in a curve's or a map's entry are only tested.
+- Two addresses count as one owner if and only if they differ in nothing but case.
+- It lists each unmapped region once, by address and size, with all of its bytes in both images.
+- Its summary says that the images are identical if and only if no byte changed.
+
+The mails, up to the call of the mail library:
+- A mail is addressed to one owner. Its plain text has one entry for each of their changed symbols and for nobody else's, and lists every unmapped region.
+- Both hex excerpts are attached. Each has all of its image's bytes for those symbols and regions, and no others.
 - Nothing is mailed with `--no-mail`, or before the report has been written.
+- Otherwise, every owner of a changed symbol is tried unless the relay has failed, and nobody is tried twice in a run.
+- An owner counts as mailed only if the library says that the relay accepted their mail. Once the report is written, the exit code is 0 if they all count as mailed, and 1 if not.
 
 ## What's only tested
-- Reading the CSV, and scaling to physical values, including that different values are never shown alike.
-- The text of the report, the mails and the excerpts, and so that it shows all that the comparison found. test/large.py checks every changed value and unmapped byte of two 16 MiB images against Python's decoding.
-- Sending: that nobody is mailed twice in a run, and that each failure is reported. A successful login to a relay isn't tested.
+- Reading the options, the images and the CSV, and writing the report, including that a saved report is whole or absent after a failure.
+- Scaling to physical values and writing them as numbers, including that different values are never shown alike.
+- The tables of a curve's points and a map's cells, the rest of an entry's heading, and the counts in the summary and in the heading of the unmapped regions.
+- A mail's subject and its HTML copy, the wording of each owner's line on standard error, and recognizing `SMTP=log`.
+- Talking to the relay. test/mail.py and test/login.py use real SMTP servers on the same machine, with refusals, TLS and a login.
+
+test/large.py runs two 16 MiB images with 50,000 symbols. It checks every changed value and unmapped byte against Python's decoding, and all twenty owners' mails as they arrive.
+
+## What's checked at run time
+The limits on an address, an axis and an exponent are checked as they're read. Some indexes and sums, mostly in the layout, are checked as they're used, and a bug there would stop the program with exit code 101.
 
 ## The code
 src/main.stet has the command line and the files. The layers are src/decoding (bytes to values), src/symbols (the table), src/comparing, src/layout (the report's text) and src/mailing.
