@@ -77,14 +77,14 @@ The mails, up to the call of the mail library:
 - A mail is addressed to one owner. Its plain text has one entry for each of their changed symbols and for nobody else's, and lists every unmapped region.
 - Both hex excerpts are attached. Each has all of its image's bytes for those symbols and regions, and no others.
 - Nothing is mailed with `--no-mail`, or before the report has been written.
-- Otherwise, every owner of a changed symbol is tried unless the relay has failed, and nobody is tried twice in a run.
-- An owner counts as mailed only if the library says that the relay accepted their mail. Once the report is written, the exit code is 0 if they all count as mailed, and 1 if not.
+- Without `--no-mail`, once the report is written, every owner of a changed symbol is tried unless the relay has failed, and nobody is tried twice.
+- An owner counts as mailed only if the library says that the relay accepted their mail. Such a run exits with 0 if they all count as mailed, and with 1 if not.
 
 ## What's only tested
 - Reading the options, the images and the CSV, and writing the report, including that a saved report is whole or absent after a failure.
 - Scaling to physical values and writing them as numbers, including that different values are never shown alike.
 - The tables of a curve's points and a map's cells, the rest of an entry's heading, and the counts in the summary and in the heading of the unmapped regions.
-- A mail's subject and its HTML copy, the wording of each owner's line on standard error, and recognizing `SMTP=log`.
+- A mail's subject and its HTML copy, the wording of each owner's line on standard error, that an accepted mail does count as mailed, and recognizing `SMTP=log`.
 - Talking to the relay. test/mail.py and test/login.py use real SMTP servers on the same machine, with refusals, TLS and a login.
 
 test/large.py runs two 16 MiB images with 50,000 symbols. It checks every changed value and unmapped byte against Python's decoding, and all twenty owners' mails as they arrive.

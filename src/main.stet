@@ -94,7 +94,7 @@ fn run(options: Options) -> List<Delivery> {
 
   // The owners are mailed in one pass, whose outcomes are passed on.
   claim Mailer.mail_owners.calls.size <= 1
-  claim if succeeds { write_report returned _ }
+  claim succeeds == write_report returned _
   claim if succeeds { log_delivery.calls.size == result.size }
   claim if succeeds and not options.no_mail {
     last Mailer.mail_owners returned outcomes and result == outcomes

@@ -63,6 +63,9 @@ pub fn Mailer.mail_owners(
     result.any(delivery => owner_key(delivery.owner) == owner_key(symbol.owner))
   }
 
+  claim result.map(delivery => delivery.owner)
+    == owners.group(comparison.changed).map(owned => owned.owner)
+
   // Each mail is the one that was composed for an owner's group.
   claim before mail.send(_, letter, _) {
     any owned in owners.group(comparison.changed) {
