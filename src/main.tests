@@ -94,6 +94,17 @@ test "inputs that don't go together are refused" with scenarios {
   })
 }
 
+test "an image that's saved as records isn't decoded as if it were raw bytes" with scenarios {
+  advice = "and not raw bytes. Convert it first, as objcopy -O binary does"
+  with_tool(() => {
+    write_file("new.bin", ":080000000D48003C8041BB7B70\r\n:00000001FF\r\n")
+    expect run_command(compare_and_mail) == refused("new.bin is Intel HEX, {advice}")
+
+    write_file("old.bin", "S10B00000C80003C0040AA7BC7\r\nS9030000FC\r\n")
+    expect run_command(compare_and_mail) == refused("old.bin is Motorola S-records, {advice}")
+  })
+}
+
 test "a report that can't be written has its own exit code" with scenarios {
   with_tool(() => {
     expect run_command("{compare_only} -o missing/report.txt").exit_code == 3
