@@ -1,4 +1,5 @@
 // These tests run the real main on a simulated machine.
+import codec
 import server/scenarios {
   CommandResult, PeerResponse, check_all_or_nothing, checkpoint, mail_relay_address, set_peer,
   read_file, remove_file, run_command, write_file,
@@ -102,6 +103,62 @@ test "an image that's saved as records isn't decoded as if it were raw bytes" wi
 
     write_file("old.bin", "S10B00000C80003C0040AA7BC7\r\nS9030000FC\r\n")
     expect run_command(compare_and_mail) == refused("old.bin is Motorola S-records, {advice}")
+  })
+}
+
+type RecordSize = Int where 1 <= it <= 32
+type AddressSize = Int where 2 <= it <= 4
+
+// The ways that tools differ when they write an image as records.
+data RecordStyle {
+  motorola_address_size: AddressSize?,  // It's none for Intel HEX.
+  record_size: RecordSize,
+  is_upper_case: Bool,
+  has_cr: Bool,
+  has_byte_order_mark: Bool,
+  has_comment: Bool,
+}
+
+fn record(style: RecordStyle, address: Int, bytes: [u8]) -> Text {
+  at = u32(address).be_bytes()
+  (mark, fields, total) = if style.motorola_address_size is some(size) {
+    ("S{size - 1}", concat([[u8(size + bytes.size + 1)], at[4 - size..], bytes]), 0xff)
+  } else {
+    (":", concat([[u8(bytes.size)], at[2..], [0], bytes]), 0)
+  }
+
+  digits = codec.hex(fields + [u8.wrap(total - fields.sum(byte => Int(byte)))])
+  mark + if style.is_upper_case { digits.upper_ascii() } else { digits }
+}
+
+fn as_records(style: RecordStyle, image: [u8]) -> Text {
+  var lines: List<Text> = if style.has_comment { ["; revision B"] } else { [] }
+  for at in 0..image.size by style.record_size {
+    lines.push(record(style, at, image[at..].first_items(style.record_size)))
+  }
+
+  start = if style.has_byte_order_mark { "\u{feff}" } else { "" }
+  start + lines.join(if style.has_cr { "\r\n" } else { "\n" })
+}
+
+test "any image is compared as raw bytes, and refused as records" (
+  image: [u8; 40],
+  style: RecordStyle,
+  is_before: Bool,
+) with scenarios {
+  name = if is_before { "old.bin" } else { "new.bin" }
+  with_tool(() => {
+    write_file(name, image)
+    expect run_command(compare_only).exit_code == 0
+
+    records = as_records(style, image)
+    write_file(name, records)
+    ran = run_command(compare_only)
+    expect (ran.exit_code, ran.stdout) == (2, "") and ran.stderr.contains("{name} is ")
+
+    // Firmware may have records among its strings.
+    write_file(name, concat([image, "\n{records}\n", [0]]))
+    expect run_command(compare_only).exit_code == 0
   })
 }
 
