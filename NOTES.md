@@ -3,7 +3,7 @@
 ## Open questions about the spec
 - "Bytes that no symbol describes are listed as unmapped regions": all of them, or the changed ones? Only the changed ones are listed, since the rest would be most of an image.
 - Who hears of unmapped changes? Nobody owns them, so they're in the report and in every mail. If no symbol changed, there's no mail at all.
-- The spec names no file formats. An image is raw bytes, and the symbol table is CSV.
+- The spec names no file formats. An image is raw bytes, and the symbol table is CSV. Should Intel HEX and S-records be read too? They're refused.
 - The table gives axis sizes but no axis values, so points, rows and columns go by their numbers, from 0.
 
 ## Rules that must always hold
@@ -17,6 +17,7 @@
 
 ## Other rules
 - The images may differ in size. A byte that only one has is a changed, unmapped byte.
+- A file counts as Intel HEX or S-records if it's UTF-8 text with no zero byte, and one of its lines is a whole record.
 - A symbol that doesn't fit in both images is refused, since the table or `--base` is then wrong.
 - "Changed" goes by the bytes, so one NaN to another is a change, and so is 0 to -0. They're shown as `NaN(0xffffffff)` and `0(-0)`, where the number before `(-0)` is the offset.
 - Scaling never rounds. A float is first written with the fewest digits that identify it as a 32-bit float, so an f32 0.1 is 0.1, and an f16 0.1 is 0.099975586.

@@ -34,7 +34,7 @@ To mail the owners, give `--from`, and set `SMTP` to your relay's HOST:PORT. Wit
 
 The relay has to offer TLS, unless it's on this machine and you give `--no-tls`. If it needs a login, set `SMTP_LOGIN` to USER:PASSWORD@HOST.
 
-Images are raw bytes. If their first byte isn't at address 0, give its address, as in `--base 0x80000000`.
+Images are raw bytes. If their first byte isn't at address 0, give its address, as in `--base 0x80000000`. An Intel HEX or S-record file is refused, so convert it first, as in `objcopy -I ihex -O binary rev_a.hex rev_a.bin`. Any other file, even ELF, is taken as raw bytes.
 
 | Exit code | Meaning |
 |-|-|

@@ -5,6 +5,7 @@ import smtp
 import system
 import comparing/comparison { Comparison }
 import decoding/images { Images }
+import decoding/record_file
 import decoding/span
 import layout/report { ImageNames }
 import mailing/delivery { Delivery, Mailer }
@@ -138,7 +139,13 @@ fn read_table(file: cli.File) -> SymbolTable {
 }
 
 fn read_image(file: cli.File) -> List<u8> {
-  io.read(file.path()) catch e { fail Failure.refused("{e}") }
+  contents = io.read(file.path()) catch e { fail Failure.refused("{e}") }
+  if record_file.format_of(contents) is some(format) {
+    advice = "Convert it first, as objcopy -O binary does"
+    fail Failure.refused("{file.text()} is {format.title}, and not raw bytes. {advice}")
+  }
+
+  contents
 }
 
 fn write_report(out: Path?, text: Str) {
