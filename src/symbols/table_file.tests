@@ -25,6 +25,11 @@ test "a spreadsheet's export is read, with its columns in any order" {
   expect parse(text).symbols.map(symbol => symbol.name) == ["idle"]
 }
 
+test "columns that are ignored may share a heading" {
+  text = header.replace("\n", ",Comment,Comment\n") + "idle,4,u8,,,,,,a@b.c,slow,checked"
+  expect parse(text).symbols.map(symbol => symbol.name) == ["idle"]
+}
+
 fn refusal(rows: Str) -> Text {
   _ = parse(header + rows) catch e { return "{e}" }
   "accepted"
