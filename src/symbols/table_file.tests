@@ -30,6 +30,42 @@ test "columns that are ignored may share a heading" {
   expect parse(text).symbols.map(symbol => symbol.name) == ["idle"]
 }
 
+// The headings are few, so they often repeat.
+table OtherColumn | heading: Str | cell: Str {
+  comment         | "Comment"    | "\"one, and\ntwo\""
+  small_comment   | "comment"    | "9"
+  look_alike      | "factor 2"   | "3"
+  empty           | ""           | "x"
+  blank           | " "          | ""
+}
+
+const spark_row = "spark,0x20,i16,big,0.25,-10,deg,3x4,bo@example.com"
+
+// Each addition is a position, a heading and a cell.
+fn with_columns(additions: [(u8, Str, Str)]) -> Text {
+  var headings = header.trim().split(',').list(), cells = spark_row.split(',').list()
+  for (position, heading, cell) in additions {
+    at = Int(position) % (headings.size + 1)
+    headings.insert(at, heading)
+    cells.insert(at, cell)
+  }
+
+  "{headings.join(",")}\n{cells.join(",")}\n"
+}
+
+test "other columns make no difference, wherever they are" (others: List<(u8, OtherColumn)>) {
+  text = with_columns(others.map(((position, other)) => (position, other.heading, other.cell)))
+  [spark] = parse(text).symbols else panic("there's one row")
+  expect (spark.name, spark.address, spark.shape, spark.units) == ("spark", 0x20, :map(3, 4), "deg")
+  expect spark.encoding == Encoding { element: :i16, order: :big }
+  expect spark.scaling.physical_text(:signed(6)) == "-8.5"
+  expect spark.owner.as_str() == "bo@example.com"
+}
+
+test "a column that's used can't be there twice" (position: u8, column: Column) {
+  expect parse(with_columns([(position, " {column.name.upper_ascii()}", "1")])) fails _
+}
+
 fn refusal(rows: Str) -> Text {
   _ = parse(header + rows) catch e { return "{e}" }
   "accepted"
