@@ -44,7 +44,7 @@ Images are raw bytes. If their first byte isn't at address 0, give its address, 
 | 3 | The report couldn't be written. Nothing was sent |
 
 ## The symbol table
-It's a CSV file in UTF-8, like example/symbols.csv. The header has to name all of these columns, in any order, and others are ignored.
+It's a CSV file in UTF-8, like example/symbols.csv. The header has to name each of these columns once, in any order, and others are ignored.
 
 | Column | What it holds |
 |-|-|

@@ -25,6 +25,7 @@ pub table Column | expected: Str {
 
 pub type TableError =
   | missing_column(Column)
+  | repeated_column(Column)
   | bad_cell(line: Int, column: Column, found: Text)
   | repeated_name(line: Int, name: Text)
 
@@ -32,6 +33,7 @@ pub TableError is Shown {
   fn text(self) -> Text {
     match self {
       :missing_column(column) => "the header has no column called {column.name}"
+      :repeated_column(column) => "the header has more than one column called {column.name}"
       :bad_cell(line, column, found) =>
         "line {line}: {column.name} should be {column.expected}, but is \"{found}\""
       :repeated_name(line, name) => "line {line}: there's already a symbol called {name}"
@@ -40,10 +42,13 @@ pub TableError is Shown {
 }
 
 pub fn parse(text: Str) -> SymbolTable fails TableError | csv.ParseError | Overlap {
-  var reader = csv.named_reader(text, ',')
-  reader.rename_columns(name => name.trim().lower_ascii())
+  // A named reader would refuse any heading that's repeated, even over columns that are ignored.
+  var reader = csv.reader(text, ',')
+  headings = if reader.next() { reader.row.map(cell => cell.trim().lower_ascii()) } else { [] }
   for column in Column.all {
-    if not reader.names.has(column.name) { fail TableError.missing_column(column) }
+    count = headings.count(heading => heading == column.name)
+    if count == 0 { fail TableError.missing_column(column) }
+    if count > 1 { fail TableError.repeated_column(column) }
   }
 
   var symbols = List<Symbol>(), names = Set<Text>()
@@ -51,7 +56,11 @@ pub fn parse(text: Str) -> SymbolTable fails TableError | csv.ParseError | Overl
     // Spreadsheets write these.
     if reader.row.all(text_in_cell => text_in_cell.is_blank()) { continue }
 
-    symbol = read_symbol(reader)
+    if reader.row.size != headings.size {
+      fail csv.ParseError { line: reader.line, kind: :wrong_cell_count }
+    }
+
+    symbol = read_symbol(Row { line: reader.line, headings, cells: reader.row })
     if names.has(symbol.name) { fail TableError.repeated_name(reader.line, symbol.name) }
     names.add(symbol.name)
     symbols.push(symbol)
@@ -60,7 +69,9 @@ pub fn parse(text: Str) -> SymbolTable fails TableError | csv.ParseError | Overl
   SymbolTable.of(symbols)
 }
 
-fn read_symbol(row: csv.Reader) -> Symbol {
+type Row { line: Int, headings: [Text], cells: [Text] }
+
+fn read_symbol(row: Row) -> Symbol {
   name = read_cell(row, :name, text => if text.is_empty() { none } else { printable(text) })
   address = read_cell(row, :address, text => span.parse_address(text))
   element = read_cell(row, :type, text => ElementType.from_name(text.lower_ascii()))
@@ -73,8 +84,9 @@ fn read_symbol(row: csv.Reader) -> Symbol {
   Symbol { name, address, encoding: Encoding { element, order }, shape, scaling, units, owner }
 }
 
-fn read_cell<T: Owned>(row: csv.Reader, column: Column, convert: fn(Str) -> T?) -> T {
-  text = (row.get(column.name) else panic("the header was checked")).trim()
+fn read_cell<T: Owned>(row: Row, column: Column, convert: fn(Str) -> T?) -> T {
+  at = row.headings.find(column.name) else panic("the header was checked")
+  text = row.cells[at].trim()
   convert(text) else fail TableError.bad_cell(row.line, column, text)
 }
 

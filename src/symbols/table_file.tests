@@ -63,7 +63,9 @@ test "other columns make no difference, wherever they are" (others: List<(u8, Ot
 }
 
 test "a column that's used can't be there twice" (position: u8, column: Column) {
-  expect parse(with_columns([(position, " {column.name.upper_ascii()}", "1")])) fails _
+  expect parse(with_columns([
+    (position, " {column.name.upper_ascii()}", "1"),
+  ])) fails TableError.repeated_column(_)
 }
 
 fn refusal(rows: Str) -> Text {
@@ -103,3 +105,5 @@ test refused_column {
 expect parse("") fails TableError.missing_column(:name)
 expect parse(header.replace("factor", "facter")) fails TableError.missing_column(:factor)
 expect parse(header + "a,0,u8") fails csv.ParseError { line: 2, .. }
+expect parse(header + "a,0,u8,,,,,,a@b.c,d@e.f") fails csv.ParseError { line: 2, .. }
+expect parse(header + " \n,,\n").symbols.is_empty()
