@@ -234,6 +234,15 @@ test "wrong mail settings are refused before any work" with scenarios {
   })
 }
 
+test "a wrong mail setting is refused with advice that a user can follow" with scenarios {
+  with_tool(() => {
+    expect run_command("SMTP=relay.example {compare_and_mail}")
+      == refused("SMTP must be HOST:PORT, or log to print each mail in place of sending it")
+    expect run_command("SMTP=localhost:25 SMTP_LOGIN=me:pw@localhost {compare_and_mail} --no-tls")
+      == refused("SMTP_LOGIN can't be used with --no-tls")
+  })
+}
+
 test "the report survives a relay that's down, and each owner who was missed is named"
     with scenarios {
   with_tool(() => {
