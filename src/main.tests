@@ -243,6 +243,22 @@ test "a wrong mail setting is refused with advice that a user can follow" with s
   })
 }
 
+test "whatever the mail settings, nothing is said about code or about the password" with scenarios {
+  relay = each("", "nowhere", "far.example:0", "far.example:25", "localhost:25", "log")
+  login = each("", "SMTP_LOGIN=hunter2", "SMTP_LOGIN=me:hunter2@localhost")
+  flag = each("", "--no-tls")
+  with_tool(() => {
+    ran = run_command("SMTP={relay} {login} {compare_and_mail} {flag}")
+    for line in ran.stderr.lines().filter(line => line.starts_with("calexplain: ")) {
+      // Only a name from the code has an underscore.
+      expect not line.replace("SMTP_LOGIN", "").has('_')
+    }
+
+    expect not ran.stderr.contains("hunter2")
+    if ran.exit_code == 2 { expect ran.stderr.contains("SMTP") and ran.stdout.is_empty() }
+  })
+}
+
 test "the report survives a relay that's down, and each owner who was missed is named"
     with scenarios {
   with_tool(() => {
