@@ -115,7 +115,9 @@ fn run(options: Options) -> List<Delivery> {
 fn set_up_mail(options: Options) -> Mailer {
   sender_text = options.sender else panic("the options need --from or --no-mail")
   sender = smtp.Address.parse(sender_text) else panic("the option's type checked it")
-  Mailer.from_settings(sender, uses_tls: not options.no_tls) catch e { fail Failure.refused("{e}") }
+  Mailer.from_settings(sender, uses_tls: not options.no_tls) catch e {
+    fail Failure.refused(e.message)
+  }
 }
 
 fn refuse_to_overwrite_inputs(options: Options) {

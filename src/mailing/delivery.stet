@@ -15,20 +15,13 @@ pub unique type Mailer { relay: mail.Relay, sender: smtp.Address, only_prints: B
 // Reads the relay's address from SMTP, and its login from SMTP_LOGIN if that's set. It doesn't
 // connect yet.
 pub fn Mailer.from_settings(sender: smtp.Address, uses_tls: Bool) -> Mailer fails BadSetting {
-  var relay = (if uses_tls { mail.relay("SMTP") } else { mail.relay_plain("SMTP") }) catch e {
-    // For a relay without TLS, the library's own message is advice for a programmer.
-    reason = if uses_tls {
-      e.operator_message()
-    } else {
-      "without TLS, it has to be a HOST:PORT on this machine"
-    }
-
-    fail BadSetting { name: "SMTP", reason }
+  var relay = (if uses_tls { mail.relay("SMTP") } else { mail.relay_plain("SMTP") }) catch _ {
+    fail if uses_tls { BadSetting.relay } else { BadSetting.relay_without_tls }
   }
 
   if settings.has("SMTP_LOGIN") {
-    relay = relay.with_login_from_env("SMTP_LOGIN") catch e {
-      fail BadSetting { name: "SMTP_LOGIN", reason: e.operator_message() }
+    relay = relay.with_login_from_env("SMTP_LOGIN") catch _ {
+      fail if uses_tls { BadSetting.login } else { BadSetting.login_without_tls }
     }
   }
 
@@ -36,10 +29,12 @@ pub fn Mailer.from_settings(sender: smtp.Address, uses_tls: Bool) -> Mailer fail
   Mailer { relay, sender, only_prints: address is some(text) and text == "log" }
 }
 
-pub data BadSetting { name: Text, reason: Text }
-
-pub BadSetting is Shown {
-  fn text(self) -> Text { "can't use {@name}: {@reason.trim_prefix("mail: ")}" }
+// The library's own messages are advice for a programmer.
+pub table BadSetting | message: Str {
+  relay              | "SMTP must be HOST:PORT, or log to print each mail in place of sending it"
+  relay_without_tls  | "can't use SMTP: without TLS, it has to be a HOST:PORT on this machine"
+  login              | "SMTP_LOGIN must be USER:PASSWORD@HOST, where HOST is SMTP's, without its port"
+  login_without_tls  | "SMTP_LOGIN can't be used with --no-tls"
 }
 
 pub type Outcome =
