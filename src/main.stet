@@ -51,6 +51,14 @@ fn main() -> u8 {
 
   claim if run failed _ { result >= 2 }
 
+  // All that's proved of a run holds for the whole command, since it's one run with these options.
+  claim run.calls.size == if cli.read returned _ { 1 } else { 0 }
+  claim before run(given) {
+    last cli.read<Options> returned parsed and identical(given, parsed)
+  }
+
+  claim never uses network except [run]
+
   options = cli.read<Options>("calexplain") catch e { return cli.report(e) }
   deliveries = run(options) catch failure {
     return match failure {

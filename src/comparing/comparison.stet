@@ -55,6 +55,9 @@ pub fn compare(symbol_table: SymbolTable, take images: Images) -> Comparison fai
     }
   }
 
+  // No byte is in two regions, and a run of such bytes isn't split.
+  claim if succeeds { are_in_order_and_apart(result.unmapped) }
+
   // No changed byte goes unexplained.
   claim if succeeds {
     every address: Int {
@@ -75,6 +78,12 @@ pub fn compare(symbol_table: SymbolTable, take images: Images) -> Comparison fai
   Comparison { images, changed, unmapped }
 }
 
+spec fn are_in_order_and_apart(regions: [Span]) -> Bool {
+  every i in 0..regions.size {
+    every j in i + 1..regions.size { regions[i].end < regions[j].start }
+  }
+}
+
 fn require_inside(images: Images, side: Side, symbol: Symbol) {
   if not images.has(side, symbol.span()) {
     fail OutsideImage { symbol, side, base: images.base, image_size: images.bytes(side).size }
@@ -88,6 +97,8 @@ fn unmapped_regions(symbol_table: SymbolTable, images: Images) -> List<Span> {
       == (images.differ_at(address) and not symbol_table.describes(address))
   }
 
+  claim are_in_order_and_apart(result)
+
   var regions = List<Span>()
   for address in images.base..images.end() {
     // The regions so far are right for every earlier address.
@@ -95,6 +106,9 @@ fn unmapped_regions(symbol_table: SymbolTable, images: Images) -> List<Span> {
       regions.any(region => region.has(other))
         == (other < address and images.differ_at(other) and not symbol_table.describes(other))
     }
+
+    invariant are_in_order_and_apart(regions)
+    invariant every region in regions { region.end <= address }
 
     if not images.differ_at(address) or symbol_table.describes(address) { continue }
 

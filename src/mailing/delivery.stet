@@ -69,6 +69,7 @@ pub fn Mailer.mail_owners(
   }
 
   // Nobody is mailed twice.
+  claim never uses network except [mail.send]
   claim before mail.send(_, letter, _) {
     every mail.send(_, earlier, _) returned _ { recipient_key(earlier) != recipient_key(letter) }
   }
