@@ -28,7 +28,7 @@ That report includes:
     0x00000010-0x00000011: 2 bytes
       12 34 -> 9a bc
 
-To mail the owners, give `--from`, and set `SMTP` to your relay's HOST:PORT. With `SMTP=log`, each mail is printed in place of being sent, so its owner is named as not mailed and the exit code is 1:
+To mail the owners, give `--from`, and set `SMTP` to your relay's HOST:PORT. With `SMTP=log`, each mail's text is printed in place of being sent, so its owner is named as not mailed and the exit code is 1:
 
     SMTP=log tmp/main example/rev_a.bin example/rev_b.bin -s example/symbols.csv --from cal@example.com -o tmp/report.txt
 
@@ -55,7 +55,9 @@ It's a CSV file in UTF-8, like example/symbols.csv. The header has to name each 
 | factor, offset | physical = raw * factor + offset. Blank means 1 and 0, and the factor can't be 0 |
 | units | Any text, or blank |
 | axes | Blank for a scalar, `8` for a curve of 8 points, or `6x8` for a map of 6 rows and 8 columns, stored a row at a time |
-| owner | One e-mail address |
+| owner | One e-mail address, in ASCII |
+
+An integer's physical value is exact. A float is rounded to the fewest digits that identify it as a 32-bit float before it's scaled, so digits after about its seventh mean nothing.
 
 ## What's proved
 These hold for all images and symbols, in any run that doesn't crash or run out of memory.
@@ -64,7 +66,7 @@ The comparison, from the symbols and images as they were read:
 - It lists a symbol if and only if one of its bytes changed, and lists it once. The same goes for each point or cell.
 - Each stored value is decoded from all of its own bytes, in its declared type and byte order. A float is the one with exactly those bits, and an f32 is a NaN only if IEEE 754 says so. Scaling it and writing it as a number are only tested.
 - Decoding any element and encoding it again gives the same bytes, even for a NaN.
-- The unmapped regions hold exactly the changed bytes that are outside every symbol.
+- The unmapped regions hold exactly the changed bytes that are outside every symbol, and no byte is in two.
 - Symbols are refused as overlapping if and only if two share a byte, and a comparison can't be given any that do.
 
 The report, up to the text that's handed over to be written:
@@ -81,7 +83,8 @@ The mails, up to the call of the mail library:
 - An owner counts as mailed only if the library says that the relay accepted their mail. Such a run exits with 0 if they all count as mailed, and with 1 if not.
 
 ## What's only tested
-- Reading the options, the images and the CSV, and writing the report, including that a saved report is whole or absent after a failure.
+- Reading the options, the images and the CSV, including that Intel HEX and S-records are refused.
+- Writing the report, including that a failure never leaves part of one in the file.
 - Scaling to physical values and writing them as numbers, including that different values are never shown alike.
 - The tables of a curve's points and a map's cells, the rest of an entry's heading, and the counts in the summary and in the heading of the unmapped regions.
 - A mail's subject and its HTML copy, the wording of each owner's line on standard error, that an accepted mail does count as mailed, and recognizing `SMTP=log`.
