@@ -25,6 +25,29 @@ test shown {
   :half(F16.from_bits(0x7e01)), "1", "0"      => "NaN(0x7e01)"
 }
 
+fn half(x: F32) -> Raw { :half(F16.from_f32(x)) }
+
+test "a float is scaled from its exact value" {
+  expect shown(half(1.0009765625), "1024", "0") == "1025"
+  expect shown(:single(2_147_483_648.0), "1", "-2147483648") == "0"
+  expect shown(:single(1e20), "1", "0") == "100000002004087734272"
+  expect shown(half(65_504.0), "1", "0") == "65504"
+}
+
+test "a float has the fewest places that stand for it in its own type" {
+  expect shown(half(0.1), "1", "0") == "0.1"
+  expect shown(:single(0.1), "1", "0") == "0.1"
+  expect shown(half(264.25), "1", "0") == "264.3"
+
+  // 65520 would overflow, and 65519 wouldn't.
+  expect shown(half(65_504.0), "0.0125", "0") == "818.8"
+  expect shown(half(65_504.0), "0.0125", "0.0125") == "819"
+
+  // The float below a power of two is nearer than the one above.
+  expect shown(half(1024.0), "1", "0.3") == "1024.3"
+  expect shown(half(1024.0), "1", "0.7") == "1025"
+}
+
 expect Scaling.of(Exact.of_int(0), Exact.of_int(1)) is none
 
 test "no two 16-bit floats are shown alike" {

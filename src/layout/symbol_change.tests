@@ -42,6 +42,43 @@ test "a map is stored a row at a time" {
     """
 }
 
+fn scalar_line(row: Str, before: [u8], after: [u8]) -> Text {
+  explained(row, before, after).lines()[1].trim()
+}
+
+test scalar_line {
+  "rail_gain,0,f16,big,1024,,counts,", "< ", "<!"           => "1056 -> 1057 counts"
+  "odometer_trim,0,f32,big,,-2686459904,m,", "O   ", "O  !" => "0 -> 256 m"
+  "tripled,0,f32,big,3,,V,", "AK33", "AK34"                 => "38.1 -> 38.100002 V"
+  "zeroed,0,f32,little,,-12.7,V,", "33KA", "43KA"           => "0 -> 0.000001 V"
+  "tie,0,f16,big,-1,,,", "\\!", "\\#"                       => "-264.3 -> -264.8"
+  "halfway,0,f16,big,,0.5,,", "d ", "d!"                    => "1056.5 -> 1057.5"
+  "count,0,u16,big,0.00152587890625,,%,", "gz", "g\{"       => "40.4205322265625 -> 40.42205810546875 %"
+}
+
+test "points and cells that are floats are rounded as scalars are" {
+  expect explained("afr_target,0,f16,little,,,,3", "f.ZK\{\{", "ZKf.z\{") == """
+    afr_target: curve, f16 little-endian, at 0x00000000-0x00000005
+      3 of 3 points changed
+      point  before  after
+        [0]     0.1   14.7
+        [1]    14.7    0.1
+        [2]   61280  61248
+
+    """
+  expect explained("duty,0,f16,big,100,,%,2x2", "8R9R:R;R", "8R9S:R;R") == """
+    duty: 2x2 map, f16 big-endian, at 0x00000000-0x00000007
+      1 of 4 cells changed (marked *), in %
+      before  [0]     [1]
+         [0]   54   *66.5
+         [1]   79    91.5
+       after  [0]     [1]
+         [0]   54  *66.55
+         [1]   79    91.5
+
+    """
+}
+
 type SmallAxis = Int where 1 <= it <= 12
 
 // The value at each index is that index, and a changed one has 100 added.
