@@ -5,6 +5,7 @@ real SMTP server on this machine."""
 import email
 import email.policy
 import html
+import itertools
 import math
 import os
 import random
@@ -124,8 +125,23 @@ def means(text, stored, layout, factor, offset):
         return text == f"NaN(0x{(stored if layout.format[0] == '>' else stored[::-1]).hex()})"
     if math.isinf(raw):
         return text == str(raw * factor)
-    unscaled = (Fraction(text.removesuffix("(-0)")) - offset) / factor
-    return struct.unpack("f", struct.pack("f", unscaled)) == (raw,)
+    if raw == 0:
+        return Fraction(text.removesuffix("(-0)")) == offset
+    return Fraction(text) == rounded_float(raw, layout.format[1], factor, offset)
+
+
+def rounded_float(raw, code, factor, offset):
+    """Returns the physical value, rounded to the fewest places that stand for the stored float."""
+    bits = int.from_bytes(struct.pack(">" + code, raw), "big")
+    neighbors = [struct.unpack(">" + code, (bits + step).to_bytes(struct.calcsize(code), "big"))[0] for step in (-1, 1)]
+    overflow = math.copysign(2.0 ** (16 if code == "e" else 128), raw)
+    neighbors = [Fraction(near if math.isfinite(near) else overflow) for near in neighbors]
+    exact = Fraction(raw) * factor + offset
+    for places in itertools.count():
+        number = Fraction(math.floor(abs(exact) * 10**places + Fraction(1, 2)), 10**places) * (-1 if exact < 0 else 1)
+        entered = (number - offset) / factor
+        if all(abs(entered - Fraction(raw)) < abs(entered - near) for near in neighbors):
+            return number
 
 
 entries = re.findall(r"^(s\d+): (?:\d+x\d+ )?(\w+),.*\n((?:  .*\n|\n)*)", report, re.MULTILINE)

@@ -1,4 +1,5 @@
 import half { F16 }
+import ./float_model { Scientific }
 import ./element { Encoding }
 
 fn scaling(factor: Str, offset: Str) -> Scaling {
@@ -81,4 +82,40 @@ test "the text of a 32-bit float reads back as that float" (sign_and_fraction: u
   }
 
   expect reads_back(sign_and_fraction & 0x007f_ffff)
+}
+
+fn expect_as_in_model(raw: Raw, factor: Scientific, offset: Scientific) {
+  if factor.digits == 0 { return }
+  expected = float_model.physical_text(raw, factor, offset) else return
+  expect shown(raw, factor.text(), offset.text()) == expected
+}
+
+test "every 16-bit float is shown by the rule" {
+  (factor, offset) = each(
+    (Scientific { digits: 1, exponent: 0 }, Scientific { digits: 0, exponent: 0 }),
+    (Scientific { digits: -125, exponent: -4 }, Scientific { digits: 5, exponent: -1 }),
+  )
+  for bits in 0..65_536 {
+    expect_as_in_model(:half(F16.from_bits(u16(bits))), factor, offset)
+  }
+}
+
+test "any float is shown by the rule, whatever its factor and offset" (
+  bits: u32,
+  factor: Scientific,
+  offset: Scientific,
+) {
+  // The ends of an exponent's range are where the gaps between floats change.
+  for exponent in 0..31 {
+    for fraction in [bits & 0x83ff, 0, 0x3ff] {
+      half_bits = u16(fraction) | (u16(exponent) << 10)
+      expect_as_in_model(:half(F16.from_bits(half_bits)), factor, offset)
+    }
+  }
+
+  for exponent in [0, 1, 2, 127, 150, 254, (bits >> 23) % 255] {
+    for fraction in [bits & 0x807f_ffff, 0, 0x7f_ffff] {
+      expect_as_in_model(:single(F32.from_bits(fraction | (u32(exponent) << 23))), factor, offset)
+    }
+  }
 }
