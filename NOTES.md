@@ -4,7 +4,6 @@
 - "Bytes that no symbol describes are listed as unmapped regions": all of them, or the changed ones? Only the changed ones are listed, since the rest would be most of an image.
 - Who hears of unmapped changes? Nobody owns them, so they're in the report and in every mail. If no symbol changed, there's no mail at all.
 - Should a mail leave out the unmapped bytes when there are many? It has them all, so 1 MiB of changed code makes every mail about 11 MB. A relay with a 10 MB limit then refuses them all, and each owner is named as not mailed.
-- Should a float be scaled from its exact value? It's scaled from its shortest digits, so that an f32 0.1 times 3 is 0.3, and not 0.300000004470348358154296875. But then digits after about the seventh can be wrong. An f16 1.0009765625 times 1024 shows as 1025.0000384 and not 1025, and an f32 2147483648 with an offset of -2147483648 shows as -48 and not 0.
 - Should an owner's address be allowed outside ASCII? One such as jörg@example.de gets the whole table refused, even with `--no-mail`.
 - The spec names no file formats. An image is raw bytes, and the symbol table is CSV. Should Intel HEX and S-records be read too? They're refused.
 - The table gives axis sizes but no axis values, so points, rows and columns go by their numbers, from 0.
@@ -17,13 +16,13 @@
 5. A table whose entries overlap is refused before anything is compared.
 6. A change never looks like no change: two different stored values are never shown alike.
 7. Each owner is mailed once, with all of their changed symbols and nobody else's, or else I'm told that they weren't.
+8. A finite float's number, entered again through the same factor and offset, gives the value that's stored.
 
 ## Other rules
 - The images may differ in size. A byte that only one has is a changed, unmapped byte.
 - A file counts as Intel HEX or S-records if it's UTF-8 text with no zero byte, and one of its lines is a whole record.
 - A symbol that doesn't fit in both images is refused, since the table or `--base` is then wrong.
 - "Changed" goes by the bytes, so one NaN to another is a change, and so is 0 to -0. They're shown as `NaN(0xffffffff)` and `0(-0)`, where the number before `(-0)` is the offset.
-- Scaling an integer is exact. A float is first rounded to the fewest digits that identify it as a 32-bit float, so an f32 0.1 is 0.1, and an f16 0.1 is 0.099975586.
 - A curve lists only its changed points. A grid shows the rows and columns that have a change and their neighbors, in blocks of eight columns. A gap inside a block is marked `..`, and elsewhere only the numbers show it.
 - Owners' addresses that differ only in case are one owner. Owners come in the order of their first changed symbol's address.
 - An excerpt has all the bytes of the owner's changed symbols, and of the unmapped regions.

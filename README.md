@@ -57,7 +57,12 @@ It's a CSV file in UTF-8, like example/symbols.csv. The header has to name each 
 | axes | Blank for a scalar, `8` for a curve of 8 points, or `6x8` for a map of 6 rows and 8 columns, stored a row at a time |
 | owner | One e-mail address, in ASCII |
 
-An integer's physical value is exact. A float is rounded to the fewest digits that identify it as a 32-bit float before it's scaled, so digits after about its seventh mean nothing.
+An integer's physical value is exact. A finite float that isn't zero is shown like this:
+- Its exact physical value is the stored value, exactly, times the factor, plus the offset.
+- That's rounded to the fewest decimal places, from none upward, at which it still stands for the stored float. A tie goes away from zero, and a number that rounds to zero is 0, with no sign.
+- A number stands for a float if (number - offset) / factor is nearer to it than to any other float of the symbol's own type. One that's just halfway between two floats stands for neither, and one that would overflow to infinity stands for none.
+
+So 0.1 shows as 0.1 in either type, an f32 0.1 times 3 as 0.3, and an f16 264.25 as 264.3. Whole digits are never rounded away, so an f32 1e20 shows as 100000002004087734272.
 
 ## What's proved
 These hold for all images and symbols, in any run that doesn't crash or run out of memory.
@@ -85,7 +90,7 @@ The mails, up to the call of the mail library:
 ## What's only tested
 - Reading the options, the images and the CSV, including that Intel HEX and S-records are refused.
 - Writing the report, including that a failure never leaves part of one in the file.
-- Scaling to physical values and writing them as numbers, including that different values are never shown alike.
+- Scaling to physical values and writing them as numbers, including that different values are never shown alike, and that a float's number gives the stored value when it's entered again. Every f16, and drawn floats of both types with drawn factors and offsets, are compared with a slow model of the rule above.
 - The tables of a curve's points and a map's cells, the rest of an entry's heading, and the counts in the summary and in the heading of the unmapped regions.
 - A mail's subject and its HTML copy, the wording of each owner's line on standard error, that an accepted mail does count as mailed, and recognizing `SMTP=log`.
 - Talking to the relay. test/mail.py and test/login.py use real SMTP servers on the same machine, with refusals, TLS and a login.

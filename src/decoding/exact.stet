@@ -1,4 +1,4 @@
-// Decimal numbers that are never rounded. A float would show 3 * 0.1 as 0.30000000000000004, and
+// Decimal numbers with exact arithmetic. A float would show 3 * 0.1 as 0.30000000000000004, and
 // couldn't tell two neighboring 64-bit values apart.
 pub module
 
@@ -11,6 +11,14 @@ pub type Exact { digits: Integer, places: Size }
 const max_exponent = 400
 
 pub fn Exact.of_int(n: i128) -> Exact { Exact { digits: Integer.from_i128(n), places: 0 } }
+
+pub fn Exact.power_of_two(exponent: Int) -> Exact {
+  if exponent >= 0 {
+    Exact { digits: Integer.from_int(1).shl(exponent), places: 0 }
+  } else {
+    Exact { digits: Integer.from_int(5).pow(-exponent), places: -exponent }
+  }
+}
 
 // Reads a number such as 12, -0.25 or 1.5e-3.
 pub fn Exact.parse(text: Str) -> Exact? {
@@ -36,7 +44,9 @@ pub fn Exact.parse(text: Str) -> Exact? {
 }
 
 // Returns `digits * 10^count`.
-fn shifted(digits: Integer, count: Size) -> Integer { digits.mul(Integer.from_int(10).pow(count)) }
+fn shifted(digits: Integer, count: Size) -> Integer {
+  if count == 0 { digits } else { digits.mul(Integer.from_int(10).pow(count)) }
+}
 
 pub fn Exact.sign(self) -> Int { @digits.sign() }
 
@@ -44,10 +54,34 @@ pub fn Exact.times(self, other: Exact) -> Exact {
   Exact { digits: @digits.mul(other.digits), places: @places + other.places }
 }
 
+pub fn Exact.times_int(self, n: Int) -> Exact {
+  Exact { digits: @digits.mul_int(n), places: @places }
+}
+
 pub fn Exact.plus(self, other: Exact) -> Exact {
-  places = max(@places, other.places)
-  digits = shifted(@digits, places - @places).add(shifted(other.digits, places - other.places))
-  Exact { digits, places }
+  if @places < other.places { return other.plus(self) }
+
+  Exact { digits: @digits.add(shifted(other.digits, @places - other.places)), places: @places }
+}
+
+pub fn Exact.minus(self, other: Exact) -> Exact { @plus(other.times_int(-1)) }
+
+// The ends may be in either order, and aren't between themselves.
+pub fn Exact.is_between(self, one_end: Exact, other_end: Exact) -> Bool {
+  @minus(one_end).sign() * @minus(other_end).sign() < 0
+}
+
+// A tie goes away from zero.
+pub fn Exact.rounded(self, places: Size) -> Exact {
+  if places >= @places { return self }
+
+  unit = Integer.from_int(10).pow(@places - places)
+  Exact { digits: @digits.div_rounded(unit, :half_up) else panic("a power of ten isn't 0"), places }
+}
+
+// It's 2 for 0.005, and 0 for 0.1 or more.
+pub fn Exact.leading_zero_places(self) -> Size {
+  max(@places - @digits.magnitude.decimal().size, 0)
 }
 
 // It has no exponent, and no zeros at the end of a fraction.

@@ -3,6 +3,7 @@ pub module
 
 import ./element { Raw }
 import ./exact { Exact }
+import ./float { Float }
 
 // physical = raw * factor + offset. A factor of zero would hide every change.
 pub type Scaling { factor: Exact, offset: Exact }
@@ -15,26 +16,41 @@ pub fn Scaling.of(factor: Exact, offset: Exact) -> Scaling? {
 // negative zero is marked.
 pub fn Scaling.physical_text(self, raw: Raw) -> Text {
   match raw {
-    :unsigned(n) => @scaled_text(Exact.of_int(n))
-    :signed(n) => @scaled_text(Exact.of_int(n))
+    :unsigned(n) => "{@scaled(Exact.of_int(n))}"
+    :signed(n) => "{@scaled(Exact.of_int(n))}"
     :half(x) if x.to_f32().is_nan() => "NaN(0x{Int(x.bits()).hex(4)})"
-    :half(x) => @float_text(x.to_f32())
-    :single(x) => @float_text(x)
+    :half(x) => @zero_or_infinity_text(x.to_f32()) else "{@rounded(Float.of_half(x))}"
+    :single(x) => @zero_or_infinity_text(x) else "{@rounded(Float.of_single(x))}"
     :single_nan(bits) => "NaN(0x{Int(bits).hex(8)})"
   }
 }
 
-fn Scaling.scaled_text(self, raw: Exact) -> Text { "{raw.times(@factor).plus(@offset)}" }
+fn Scaling.scaled(self, raw: Exact) -> Exact { raw.times(@factor).plus(@offset) }
 
 const negative_zero_bits: u32 = 0x8000_0000
 
-fn Scaling.float_text(self, x: F32) -> Text {
+fn Scaling.zero_or_infinity_text(self, x: F32) -> Text? {
   if not x.is_finite() {
     return if (x > 0.0) == (@factor.sign() > 0) { "inf" } else { "-inf" }
   }
 
   if x.bits() == negative_zero_bits { return "{@offset}(-0)" }
+  if x == 0.0 { "{@offset}" } else { none }
+}
 
-  // These are the fewest digits that identify the float, so one that was entered as 0.1 shows so.
-  @scaled_text(Exact.parse(x.without_exponent()) else panic("a finite float prints as a decimal"))
+// Returns the physical value, rounded to the fewest places at which it still stands for the float.
+fn Scaling.rounded(self, float: Float) -> Exact {
+  physical = @scaled(float.value)
+  (inner, outer) = (@scaled(float.inner_edge), @scaled(float.outer_edge))
+
+  // Fewer places needn't be tried. Both edges are within half a unit of this place, so a shorter
+  // number that's between them is also what rounding to this place gives.
+  var places = outer.minus(physical).times_int(2).leading_zero_places()
+
+  // This ends at the latest when nothing is rounded away.
+  loop {
+    number = physical.rounded(places)
+    if number.is_between(inner, outer) { return number }
+    places += 1
+  }
 }

@@ -49,6 +49,16 @@ test "a float has the fewest places that stand for it in its own type" {
   expect shown(half(1024.0), "1", "0.7") == "1025"
 }
 
+test "a float that rounds to zero has no sign" {
+  expect shown(:single(-0.1), "1", "0.1") == "0"
+  expect shown(half(0.1), "1", "-0.1") == "0"
+}
+
+test "a float is shown at the limits of a factor and an offset" {
+  expect shown(:single(0.1), "1e-400", "1e400") == "1{"0".repeat(400)}.{"0".repeat(400)}1"
+  expect shown(half(0.1), "-1e400", "1e-400") == "-999755859375{"0".repeat(387)}"
+}
+
 expect Scaling.of(Exact.of_int(0), Exact.of_int(1)) is none
 
 test "no two 16-bit floats are shown alike" {
