@@ -189,6 +189,40 @@ test "each owner of a changed symbol gets one mail, about their own" with scenar
   })
 }
 
+test "after a rebuild, the report has every unmapped byte and a mail only counts them"
+    with scenarios {
+  with_tool(() => {
+    write_file("old.bin", "P" + "a".repeat(1001))
+    write_file("new.bin", "U" + "b".repeat(1001))
+    write_file("symbols.csv", "{symbols_csv.lines()[0]}\nidle,0x0,u8,,10,,rpm,,ann@example.com\n")
+    start = """
+      Calibration changes
+        before  old.bin  1,002 bytes
+        after   new.bin  1,002 bytes
+      1 symbol and 1 unmapped region changed.
+
+      == ann@example.com: 1 changed symbol ==
+
+      idle: scalar, u8, at 0x00000000
+        800 -> 850 rpm
+
+      == Unmapped: 1,001 changed bytes that no symbol describes ==
+
+
+      """
+    bytes = "  61 61 61 61 61 61 61 61 -> 62 62 62 62 62 62 62 62\n".repeat(125) + "  61 -> 62\n"
+    whole_report = "{start}0x00000001-0x000003e9: 1,001 bytes\n{bytes}"
+    expect run_command(compare_only) == CommandResult { stdout: whole_report }
+
+    since = checkpoint()
+    expect run_command(compare_and_mail)
+      == CommandResult { stdout: whole_report, stderr: "calexplain: mailed ann@example.com\n" }
+    [to_ann] = since.outgoing_calls("MAIL ann@example.com") else panic("Ann gets one mail")
+    line = "Too many to mail: 1 region within 0x00000001-0x000003e9. The report lists them all.\n"
+    expect to_ann.contains(start + line)
+  })
+}
+
 test "nobody is mailed without a written report and a changed symbol" with scenarios {
   with_tool(() => {
     since = checkpoint()

@@ -14,7 +14,7 @@ greeting = "220 ready"
 
 
 class Relay(socketserver.StreamRequestHandler):
-    """Refuses gone@, hangs up after the mail for flaky@, and accepts the rest."""
+    """Refuses gone@ and any mail over 10 MB, hangs up after the mail for flaky@, and accepts the rest."""
 
     timeout = 20
 
@@ -34,6 +34,9 @@ class Relay(socketserver.StreamRequestHandler):
                 data = b"".join(iter(self.rfile.readline, b".\r\n"))
                 if recipient.startswith("flaky@"):
                     return
+                if len(data) > 10_000_000:
+                    self.reply("552 5.3.4 too large")
+                    continue
                 assert recipient not in inbox
                 inbox[recipient] = email.message_from_bytes(data, policy=email.policy.default)
                 self.reply("250 queued")
@@ -91,3 +94,24 @@ greeting = "554 go away"
 ran = run("--no-tls")
 assert ran.returncode == 1 and ran.stderr.count("wasn't mailed") == 3, ran
 assert len(connections) == 1, connections
+
+# Rebuilt code changes bytes all over an image, and the owner still gets their mail.
+greeting = "220 ready"
+Path("old.bin").write_bytes(bytes(2 << 20))
+Path("new.bin").write_bytes((b"\7" + b"\0\1" * 232_525).ljust(2 << 20, b"\0"))
+Path("symbols.csv").write_text(
+    "name,address,type,order,factor,offset,units,axes,owner\nidle,0,u8,,,,,,ann@example.com\n"
+)
+ran = run("--no-tls")
+assert (ran.returncode, ran.stderr) == (0, "calexplain: mailed ann@example.com\n"), ran.stderr
+assert ran.stdout.count(": 1 byte\n  00 -> 01\n") == 232_525
+mail = inbox["ann@example.com"]
+for kind in ["plain", "html"]:
+    assert (
+        "== Unmapped: 232,525 changed bytes that no symbol describes ==\n\n"
+        "Too many to mail: 232,525 regions within 0x00000002-0x0007189a. The report lists them all.\n"
+    ) in mail.get_body([kind]).get_content().replace("\r\n", "\n"), kind
+assert {file.get_filename(): file.get_content() for file in mail.iter_attachments()} == {
+    "before-hex.txt": "# idle\n0x00000000  00\n",
+    "after-hex.txt": "# idle\n0x00000000  07\n",
+}
