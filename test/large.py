@@ -200,17 +200,17 @@ for section, (owner, symbols) in zip(owner_sections, owned.items()):
 unmapped_heading = f"== Unmapped: {len(unmapped):,} changed bytes that no symbol describes ==\n\n"
 assert unmapped_section == unmapped_heading + "".join(region_line(*region) + byte_changes(*region) for region in regions)
 
-# Each owner has one mail, with their section, every region, and all the bytes of both.
+# Each owner has one mail, with their section and all of its bytes. The regions are too many to list.
 assert [recipients for recipients, _ in inbox] == [[owner] for owner in owned]
 assert ran.stderr.lower().splitlines() == [f"calexplain: mailed {owner}" for owner in owned], ran.stderr
-region_list = unmapped_heading + "".join(region_line(*region) for region in regions)
+too_many = (f"Too many to mail: {len(regions):,} regions within {BASE + unmapped[0]:#x}-{BASE + unmapped[-1]:#x}. "
+            "The report lists them all.\n")
 for section, (owner, symbols), (_, data) in zip(owner_sections, owned.items(), inbox):
     mail = email.message_from_bytes(data, policy=email.policy.default)
     plain, marked_up = (mail.get_body([kind]).get_content().replace("\r\n", "\n") for kind in ["plain", "html"])
-    assert plain == f"{summary}\n{section}\n{region_list}", owner
+    assert plain == f"{summary}\n{section}\n{unmapped_heading}{too_many}", owner
     assert html.unescape(marked_up).strip() == f"<pre>{plain}</pre>", owner
-    blocks = symbols + [("(unmapped)", *region) for region in regions]
     assert [(file.get_filename(), file.get_content()) for file in mail.iter_attachments()] == [
-        ("before-hex.txt", excerpt(before, blocks)),
-        ("after-hex.txt", excerpt(after, blocks)),
+        ("before-hex.txt", excerpt(before, symbols)),
+        ("after-hex.txt", excerpt(after, symbols)),
     ], owner

@@ -1,34 +1,27 @@
 // Shows an image's bytes in hex.
 pub module
 
-import comparing/comparison { Comparison }
 import decoding/images { Images, Side }
 import decoding/span { Span, address_text }
 import symbols/symbol { Symbol }
 
-// Lists one image's bytes for the whole of each of these symbols, and for every unmapped region.
-// The two sides' excerpts have the same lines, so a diff tool can set them side by side.
-pub fn excerpt(comparison: Comparison, side: Side, symbols: [Symbol]) -> Text {
-  claim result == excerpt_of(comparison, side, symbols)
+// Lists one image's bytes for the whole of each of these symbols and unmapped regions. The two
+// sides' excerpts have the same lines, so a diff tool can set them side by side.
+pub fn excerpt(images: Images, side: Side, symbols: [Symbol], regions: [Span]) -> Text {
+  // It goes in a mail, which a relay has to accept however much code was rebuilt.
+  proved require regions.sum(region => region.size()) <= 1000
+  claim result == excerpt_of(images, side, symbols, regions)
 
   var text = ""
-  for symbol in symbols {
-    text.add(block(comparison.images, side, symbol.name, symbol.span()))
-  }
-
-  for region in comparison.unmapped {
-    text.add(block(comparison.images, side, "(unmapped)", region))
-  }
-
+  for symbol in symbols { text.add(block(images, side, symbol.name, symbol.span())) }
+  for region in regions { text.add(block(images, side, "(unmapped)", region)) }
   text
 }
 
 // An excerpt has one block for each symbol and each region, and nothing else.
-pub spec fn excerpt_of(comparison: Comparison, side: Side, symbols: [Symbol]) -> [u8] {
-  symbols.flat_map(symbol => block_of(comparison.images, side, symbol.name, symbol.span()))
-    + comparison.unmapped.flat_map(
-      region => block_of(comparison.images, side, "(unmapped)", region)
-    )
+pub spec fn excerpt_of(images: Images, side: Side, symbols: [Symbol], regions: [Span]) -> [u8] {
+  symbols.flat_map(symbol => block_of(images, side, symbol.name, symbol.span()))
+    + regions.flat_map(region => block_of(images, side, "(unmapped)", region))
 }
 
 const excerpt_bytes_per_line = 16

@@ -1,7 +1,7 @@
 import comparing/comparison { compare }
 import symbols/table_file
 
-test "an excerpt has each symbol that it's given, and each unmapped region" {
+test "an excerpt has each symbol and each unmapped region that it's given" {
   symbol_table = table_file.parse("""
     name,address,type,order,factor,offset,units,axes,owner
     a,0x11,u16,big,,,,,ann@example.com
@@ -13,7 +13,7 @@ test "an excerpt has each symbol that it's given, and each unmapped region" {
     after: [0xf1, 0x0a, 0xf2, 0xf3, 0xf4, 0xf5],
   })
 
-  expect excerpt(compared, :before, compared.changed) == """
+  expect excerpt(compared.images, :before, compared.changed, compared.unmapped) == """
     # a
     0x00000011  0a 00
     # b

@@ -48,9 +48,25 @@ proof fn joining_keeps(sections: [[u8]], at: Int, piece: [u8]) {
 // The part of the report that concerns one owner. Nobody owns the unmapped regions, so every owner
 // hears of them. Their bytes are left to the hex excerpts.
 pub fn owner_report(comparison: Comparison, names: ImageNames, owned: OwnedSymbols) -> Text {
-  // It has no other owner's section, and lists each unmapped region once.
+  // It has no other owner's section. It lists each unmapped region once, or says where they are if
+  // they have more than 1,000 bytes in all.
   spec start = summary(comparison, names) + "\n" + owner_section(comparison, owned)
-  spec regions = comparison.unmapped.map(region => region_line(region)).join("")
+  spec unmapped_bytes = comparison.unmapped.sum(region => region.size())
+  spec regions = if unmapped_bytes <= 1000 {
+    comparison.unmapped.map(region => region_line(region)).join("")
+  } else {
+    count = comparison.unmapped.size.with_noun("region")
+    first = address_text(comparison.unmapped[0].start)
+    last = address_text(comparison.unmapped[comparison.unmapped.size - 1].end - 1)
+    "Too many to mail: "
+      + count
+      + " within "
+      + first
+      + "-"
+      + last
+      + ". The report lists them all.\n"
+  }
+
   claim result
     == if comparison.unmapped.is_empty() {
       start
@@ -105,6 +121,10 @@ fn owner_section(comparison: Comparison, owned: OwnedSymbols) -> Text {
 }
 
 fn unmapped_heading(comparison: Comparison) -> Text {
+  // It's all that a mail says of how many there are, when it doesn't list them.
+  spec bytes = comparison.unmapped.sum(region => region.end - region.start)
+  claim result.starts_with("== Unmapped: " + bytes.with_noun("changed byte"))
+
   count =
     comparison.unmapped.sum(region => region.size()).with_noun("changed byte", "changed bytes")
   "== Unmapped: {count} that no symbol describes ==\n\n"

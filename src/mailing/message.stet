@@ -17,12 +17,15 @@ internal fn compose(
   claim result.cc.is_empty() and result.bcc.is_empty()
 
   // It has the owner's part of the report, and their excerpt of each image under the right name.
+  // The excerpts have all of the unmapped regions, or none if that's more than 1,000 bytes.
+  spec unmapped_bytes = comparison.unmapped.sum(region => region.size())
+  spec regions = if unmapped_bytes <= 1000 { comparison.unmapped } else { [] }
   claim result.text == report.owner_report(comparison, names, owned)
   claim result.attachments is [first, second]
     and first.name == "before-hex.txt"
-    and first.bytes == hex.excerpt_of(comparison, :before, owned.symbols)
+    and first.bytes == hex.excerpt_of(comparison.images, :before, owned.symbols, regions)
     and second.name == "after-hex.txt"
-    and second.bytes == hex.excerpt_of(comparison, :after, owned.symbols)
+    and second.bytes == hex.excerpt_of(comparison.images, :after, owned.symbols, regions)
 
   text = report.owner_report(comparison, names, owned)
   Mail {
@@ -43,6 +46,6 @@ fn excerpt_file(comparison: Comparison, side: Side, owned: OwnedSymbols) -> Atta
   Attachment {
     name: "{side}-hex.txt",
     media_type: "text/plain",
-    bytes: hex.excerpt(comparison, side, owned.symbols).into_bytes(),
+    bytes: hex.excerpt(comparison.images, side, owned.symbols, comparison.unmapped).into_bytes(),
   }
 }

@@ -1,5 +1,6 @@
 import comparing/comparison { compare }
 import decoding/images { Images }
+import decoding/span { address_text }
 import symbols/table_file
 
 fn mail_to_ann() -> Mail {
@@ -17,6 +18,10 @@ fn mail_to_ann() -> Mail {
     after,
   })
 
+  first_mail(compared)
+}
+
+fn first_mail(compared: Comparison) -> Mail {
   sender = smtp.Address.parse("tool@example.com") else panic("that's an address")
   names = ImageNames { before: "old.bin", after: "new.bin" }
   compose(compared, names, sender, owners.group(compared.changed)[0])
@@ -65,4 +70,57 @@ test "both hex excerpts are attached" {
     0x00000114  33 44
 
     """
+}
+
+type RunSize = Int where 1 <= it <= 1200
+type GapSize = Int where 1 <= it <= 3
+
+// Code that was rebuilt: runs of changed bytes, with gaps between them that stayed the same.
+data Rebuild { run: RunSize, gap: GapSize, is_only_in_new_image: Bool }
+
+// The unmapped bytes go from aa to bb. Ann's curve comes first, and is larger than the limit.
+fn rebuilt(rebuild: Rebuild, changed_bytes: Int) -> Comparison {
+  var before = List.filled(1500, u8(0x11)) + [0x33], after = List.filled(1500, u8(0x22)) + [0x44]
+  for at in 0..changed_bytes {
+    if not rebuild.is_only_in_new_image {
+      gap = if at > 0 and at % rebuild.run == 0 { rebuild.gap } else { 0 }
+      before.grow_by(gap, 0)
+      after.grow_by(gap, 0)
+      before.push(0xaa)
+    }
+
+    after.push(0xbb)
+  }
+
+  symbol_table = table_file.parse("""
+    name,address,type,order,factor,offset,units,axes,owner
+    fuel,0,u8,,,,,1500,ann@example.com
+    boost,1500,u8,,,,,,bo@example.com
+    """)
+  compare(symbol_table, Images { base: 0, before, after })
+}
+
+test "a mail has all of up to 1,000 unmapped bytes, and only counts more" (rebuild: Rebuild) {
+  for changed_bytes in [1, 999, 1000, 1001, 5000] {
+    compared = rebuilt(rebuild, changed_bytes)
+    mail = first_mail(compared)
+    carried = if changed_bytes <= 1000 { changed_bytes } else { 0 }
+    [before, after] =
+      mail.attachments.map(file => file.bytes.utf8_lossy()) else panic("there are two")
+    expect before.count(" aa") == if rebuild.is_only_in_new_image { 0 } else { carried }
+    expect after.count(" bb") == carried
+    expect (before.count(" 11"), after.count(" 22"), after.count(" 44")) == (1500, 1500, 0)
+
+    count = changed_bytes.with_noun("changed byte")
+    (_, some(listing)) = mail.text.cut_text("== Unmapped: {count} that no symbol describes ==\n\n")
+      else panic("every mail has the count")
+    regions = if rebuild.is_only_in_new_image { 1 } else { changed_bytes.ceil_div(rebuild.run) }
+    if changed_bytes <= 1000 {
+      expect listing.count("\n") == regions and listing.starts_with("0x000005dd")
+    } else {
+      within = "0x000005dd-{address_text(compared.images.after.size - 1)}"
+      expect listing
+        == "Too many to mail: {regions.with_noun("region")} within {within}. The report lists them all.\n"
+    }
+  }
 }
