@@ -2,8 +2,7 @@
 
 ## Open questions about the spec
 - "Bytes that no symbol describes are listed as unmapped regions": all of them, or the changed ones? Only the changed ones are listed, since the rest would be most of an image.
-- Who hears of unmapped changes? Nobody owns them, so they're in the report and in every mail. If no symbol changed, there's no mail at all.
-- Should a mail leave out the unmapped bytes when there are many? It has them all, so 1 MiB of changed code makes every mail about 11 MB. A relay with a 10 MB limit then refuses them all, and each owner is named as not mailed.
+- Who hears of unmapped changes? Nobody owns them, so they're in the report, and every mail tells of them. If no symbol changed, there's no mail at all.
 - Should an owner's address be allowed outside ASCII? One such as jörg@example.de gets the whole table refused, even with `--no-mail`.
 - The spec names no file formats. An image is raw bytes, and the symbol table is CSV. Should Intel HEX and S-records be read too? They're refused.
 - The table gives axis sizes but no axis values, so points, rows and columns go by their numbers, from 0.
@@ -12,11 +11,12 @@
 1. A changed symbol is reported once, however many of its bytes changed, and an unchanged one isn't reported.
 2. A value is decoded from all of its bytes, in its declared byte order.
 3. Decoding any element and encoding it again gives the same bytes.
-4. A changed byte outside every symbol always appears as unmapped.
+4. A changed byte outside every symbol always appears as unmapped in the report, and every mail either lists them all or says how many there are.
 5. A table whose entries overlap is refused before anything is compared.
 6. A change never looks like no change: two different stored values are never shown alike.
 7. Each owner is mailed once, with all of their changed symbols and nobody else's, or else I'm told that they weren't.
 8. A finite float's number, entered again through the same factor and offset, gives the value that's stored.
+9. However much code was rebuilt, a mail carries at most 1,000 unmapped bytes of each image.
 
 ## Other rules
 - The images may differ in size. A byte that only one has is a changed, unmapped byte.
@@ -25,7 +25,7 @@
 - "Changed" goes by the bytes, so one NaN to another is a change, and so is 0 to -0. They're shown as `NaN(0xffffffff)` and `0(-0)`, where the number before `(-0)` is the offset.
 - A curve lists only its changed points. A grid shows the rows and columns that have a change and their neighbors, in blocks of eight columns. A gap inside a block is marked `..`, and elsewhere only the numbers show it.
 - Owners' addresses that differ only in case are one owner. Owners come in the order of their first changed symbol's address.
-- An excerpt has all the bytes of the owner's changed symbols, and of the unmapped regions.
+- An excerpt has all the bytes of the owner's changed symbols, however large they are. Only unmapped bytes count toward the 1,000.
 - Each mail is tried once. One that's refused doesn't stop the others, but a relay that's down or refuses the login does. Running the command again mails every owner again.
 - A run that's interrupted has named the owners who were mailed so far, and says nothing of the rest. The mail that was on its way may have arrived.
 - `--out` can't name one of the inputs.

@@ -32,6 +32,10 @@ To mail the owners, give `--from`, and set `SMTP` to your relay's HOST:PORT. Wit
 
     SMTP=log tmp/main example/rev_a.bin example/rev_b.bin -s example/symbols.csv --from cal@example.com -o tmp/report.txt
 
+Every mail also lists the unmapped regions, and its excerpts have their bytes. But if more than 1,000 unmapped bytes changed, as after a rebuild, the excerpts have only the owner's symbols, and the mail has the count of bytes and one line in place of the list:
+
+    Too many to mail: 232,525 regions within 0x00000002-0x0007189a. The report lists them all.
+
 The relay has to offer TLS, unless it's on this machine and you give `--no-tls`. If it needs a login, set `SMTP_LOGIN` to USER:PASSWORD@HOST.
 
 Images are raw bytes. If their first byte isn't at address 0, give its address, as in `--base 0x80000000`. An Intel HEX or S-record file is refused, so convert it first, as in `objcopy -I ihex -O binary rev_a.hex rev_a.bin`. Any other file, even ELF, is taken as raw bytes.
@@ -81,8 +85,9 @@ The report, up to the text that's handed over to be written:
 - Its summary says that the images are identical if and only if no byte changed.
 
 The mails, up to the call of the mail library:
-- A mail is addressed to one owner. Its plain text has one entry for each of their changed symbols and for nobody else's, and lists every unmapped region.
-- Both hex excerpts are attached. Each has all of its image's bytes for those symbols and regions, and no others.
+- A mail is addressed to one owner. Its plain text has one entry for each of their changed symbols and for nobody else's.
+- If any unmapped bytes changed, that text says how many. With up to 1,000 it lists every region, and with more it gives the count of regions and the first and last address.
+- Both hex excerpts are attached. Each has all of its image's bytes for those symbols and for any regions that are listed, and no others. So it never has more than 1,000 unmapped bytes.
 - Nothing is mailed with `--no-mail`, or before the report has been written.
 - Without `--no-mail`, once the report is written, every owner of a changed symbol is tried unless the relay has failed, and nobody is tried twice.
 - An owner counts as mailed only if the library says that the relay accepted their mail. Such a run exits with 0 if they all count as mailed, and with 1 if not.
@@ -91,9 +96,9 @@ The mails, up to the call of the mail library:
 - Reading the options, the images and the CSV, including that Intel HEX and S-records are refused.
 - Writing the report, including that a failure never leaves part of one in the file.
 - Scaling to physical values and writing them as numbers, including that different values are never shown alike, and that a float's number gives the stored value when it's entered again. Every f16, and drawn floats of both types with drawn factors and offsets, are compared with a slow model of the rule above.
-- The tables of a curve's points and a map's cells, the rest of an entry's heading, and the counts in the summary and in the heading of the unmapped regions.
+- The tables of a curve's points and a map's cells, the rest of an entry's heading, and the counts in the summary.
 - A mail's subject and its HTML copy, the wording of each owner's line on standard error, that an accepted mail does count as mailed, and recognizing `SMTP=log`.
-- Talking to the relay. test/mail.py and test/login.py use real SMTP servers on the same machine, with refusals, TLS and a login.
+- Talking to the relay. test/mail.py and test/login.py use real SMTP servers on the same machine, with refusals, a 10 MB limit, TLS and a login.
 
 test/large.py runs two 16 MiB images with 50,000 symbols. It checks every changed value and unmapped byte against Python's decoding, and all twenty owners' mails as they arrive.
 

@@ -80,6 +80,7 @@ assert list(inbox) == ["ann@example.com"], inbox
 mail = inbox["ann@example.com"]
 assert "51.1 -> 51.2 °C" in mail.get_body(["plain"]).get_content()
 assert "&lt;limit&gt;" in mail.get_body(["html"]).get_content()
+assert all("0x00000004: 1 byte" in mail.get_body([kind]).get_content() for kind in ["plain", "html"])
 assert {file.get_filename(): file.get_content() for file in mail.iter_attachments()} == {
     "before-hex.txt": "# <limit>\n0x00000002  01 ff\n# (unmapped)\n0x00000004  aa\n",
     "after-hex.txt": "# <limit>\n0x00000002  02 00\n# (unmapped)\n0x00000004  bb\n",

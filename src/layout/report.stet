@@ -46,7 +46,7 @@ proof fn joining_keeps(sections: [[u8]], at: Int, piece: [u8]) {
 }
 
 // The part of the report that concerns one owner. Nobody owns the unmapped regions, so every owner
-// hears of them. Their bytes are left to the hex excerpts.
+// hears of them. Their bytes are left to the hex excerpts, or to the report if there are too many.
 pub fn owner_report(comparison: Comparison, names: ImageNames, owned: OwnedSymbols) -> Text {
   // It has no other owner's section. It lists each unmapped region once, or says where they are if
   // they have more than 1,000 bytes in all.
@@ -79,10 +79,31 @@ pub fn owner_report(comparison: Comparison, names: ImageNames, owned: OwnedSymbo
 
   var sections: List<Text> = [summary(comparison, names), owner_section(comparison, owned)]
   if not comparison.unmapped.is_empty() {
-    sections.push(unmapped_heading(comparison) + comparison.unmapped.map(region_line).join(""))
+    listing = if are_too_many_to_mail(comparison.unmapped) {
+      too_many_line(comparison.unmapped)
+    } else {
+      comparison.unmapped.map(region_line).join("")
+    }
+
+    sections.push(unmapped_heading(comparison) + listing)
   }
 
   sections.join("\n")
+}
+
+// Rebuilt code changes so many unmapped bytes that a relay would refuse a mail with them all.
+const max_mailed_unmapped_bytes = 1000
+
+pub fn are_too_many_to_mail(regions: [Span]) -> Bool {
+  regions.sum(region => region.size()) > max_mailed_unmapped_bytes
+}
+
+fn too_many_line(regions: [Span]) -> Text {
+  require not regions.is_empty()
+
+  count = regions.size.with_noun("region", "regions")
+  (first, last) = (address_text(regions[0].start), address_text(regions[regions.size - 1].end - 1))
+  "Too many to mail: {count} within {first}-{last}. The report lists them all.\n"
 }
 
 fn summary(comparison: Comparison, names: ImageNames) -> Text {

@@ -3,6 +3,7 @@ import smtp { Attachment, Mail, Mailbox }
 import comparing/comparison { Comparison }
 import comparing/owners { OwnedSymbols }
 import decoding/images { Side }
+import decoding/span { Span }
 import layout/hex
 import layout/report { ImageNames }
 
@@ -43,9 +44,15 @@ internal fn compose(
 }
 
 fn excerpt_file(comparison: Comparison, side: Side, owned: OwnedSymbols) -> Attachment {
+  regions: [Span] = if report.are_too_many_to_mail(comparison.unmapped) {
+    []
+  } else {
+    comparison.unmapped
+  }
+
   Attachment {
     name: "{side}-hex.txt",
     media_type: "text/plain",
-    bytes: hex.excerpt(comparison.images, side, owned.symbols, comparison.unmapped).into_bytes(),
+    bytes: hex.excerpt(comparison.images, side, owned.symbols, regions).into_bytes(),
   }
 }
