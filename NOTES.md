@@ -1,11 +1,7 @@
 # Notes
 
 ## Open questions about the spec
-- "Bytes that no symbol describes are listed as unmapped regions": all of them, or the changed ones? Only the changed ones are listed, since the rest would be most of an image.
-- Who hears of unmapped changes? Nobody owns them, so they're in the report, and every mail tells of them. If no symbol changed, there's no mail at all.
-- Should an owner's address be allowed outside ASCII? One such as jörg@example.de gets the whole table refused, even with `--no-mail`.
-- The spec names no file formats. An image is raw bytes, and the symbol table is CSV. Should Intel HEX and S-records be read too? They're refused.
-- The table gives axis sizes but no axis values, so points, rows and columns go by their numbers, from 0.
+None.
 
 ## Rules that must always hold
 1. A changed symbol is reported once, however many of its bytes changed, and an unchanged one isn't reported.
@@ -19,10 +15,14 @@
 9. However much code was rebuilt, a mail carries at most 1,000 unmapped bytes of each image.
 
 ## Other rules
+- Of the bytes that no symbol describes, only the changed ones are unmapped.
+- If no symbol changed, nobody is mailed, even if unmapped bytes did. Unless `--no-mail` was given, standard error says so. The exit code is 0.
+- An owner's address outside ASCII, such as jörg@example.de, gets the whole table refused, even with `--no-mail`.
 - The images may differ in size. A byte that only one has is a changed, unmapped byte.
-- A file counts as Intel HEX or S-records if it's UTF-8 text with no zero byte, and one of its lines is a whole record.
+- Images are raw bytes and the table is CSV. A file is refused as Intel HEX or S-records if it's UTF-8 text with no zero byte, and one of its lines is a whole record.
 - A symbol that doesn't fit in both images is refused, since the table or `--base` is then wrong.
 - "Changed" goes by the bytes, so one NaN to another is a change, and so is 0 to -0. They're shown as `NaN(0xffffffff)` and `0(-0)`, where the number before `(-0)` is the offset.
+- Points, rows and columns go by their numbers, from 0.
 - A curve lists only its changed points. A grid shows the rows and columns that have a change and their neighbors, in blocks of eight columns. A gap inside a block is marked `..`, and elsewhere only the numbers show it.
 - Owners' addresses that differ only in case are one owner. Owners come in the order of their first changed symbol's address.
 - An excerpt has all the bytes of the owner's changed symbols, however large they are. Only unmapped bytes count toward the 1,000.

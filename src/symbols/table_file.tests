@@ -98,6 +98,7 @@ test refused_column {
   "a,0,u8,,,,,2x100000001,a@b.c"      => :axes
   "a,0,u8,,,,,,"                      => :owner
   "a,0,u8,,,,,,a@b.c d@e.f"           => :owner
+  "a,0,u8,,,,,,jörg@example.de"       => :owner
   "a,0x100000000000000,u8,,,,,,a@b.c" => :address
   "a,0xffffffffffffff,u64,big,,,,100000000x100000000,a@b.c" => none
 }
