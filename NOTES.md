@@ -4,7 +4,7 @@
 None.
 
 ## Rules that must always hold
-1. A changed symbol is reported once, however many of its bytes changed, and an unchanged one isn't reported.
+1. A symbol has changed if one of its own bytes did, or a breakpoint of one of its axes moved. A changed symbol is reported once, however much changed, and an unchanged one isn't reported.
 2. A value is decoded from all of its bytes, in its declared byte order.
 3. Decoding any element and encoding it again gives the same bytes.
 4. A changed byte outside every symbol always appears as unmapped in the report, and every mail either lists them all or says how many there are.
@@ -13,6 +13,8 @@ None.
 7. Each owner is mailed once, with all of their changed symbols and nobody else's, or else I'm told that they weren't.
 8. A finite float's number, entered again through the same factor and offset, gives the value that's stored.
 9. However much code was rebuilt, a mail carries at most 1,000 unmapped bytes of each image.
+10. When a breakpoint moves, every curve and map that uses it is reported once, and its owner is mailed or I'm told that they weren't.
+11. A value is always shown with its own row's and column's breakpoints, from the same image as the value.
 
 ## Other rules
 - Of the bytes that no symbol describes, only the changed ones are unmapped.
@@ -21,11 +23,14 @@ None.
 - The images may differ in size. A byte that only one has is a changed, unmapped byte.
 - Images are raw bytes and the table is CSV. A file is refused as Intel HEX or S-records if it's UTF-8 text with no zero byte, and one of its lines is a whole record.
 - A symbol that doesn't fit in both images is refused, since the table or `--base` is then wrong.
-- "Changed" goes by the bytes, so one NaN to another is a change, and so is 0 to -0. They're shown as `NaN(0xffffffff)` and `0(-0)`, where the number before `(-0)` is the offset.
-- Points, rows and columns go by their numbers, from 0.
-- A curve lists only its changed points. A grid shows the rows and columns that have a change and their neighbors, in blocks of eight columns. A gap inside a block is marked `..`, and elsewhere only the numbers show it.
+- "Changed" goes by the bytes, so one NaN to another is a change, and so is 0 to -0. They're shown as `NaN(0xffffffff)` and `0(-0)`, where the number before `(-0)` is the offset. The same goes for a breakpoint that has "moved".
+- Points, rows and columns go by their numbers, from 0, and by their breakpoints too if they have an axis.
+- An axis's name has to match in case. Spaces around it are ignored, as in every cell.
+- If several axes are wrong, the refusal names the first by its symbol's address, rows before columns. An overlap is named before any of them.
+- An axis may rise or fall. It's only said to be out of order in its own entry, so nothing is said of one that didn't change. It makes no difference to the exit code.
+- A curve lists only its changed points. A grid shows the rows and columns that have a change and their neighbors, in blocks of eight columns. A gap inside a block is marked `..`, and elsewhere only the numbers show it. A moved breakpoint doesn't add a point, a row or a column.
 - Owners' addresses that differ only in case are one owner. Owners come in the order of their first changed symbol's address.
-- An excerpt has all the bytes of the owner's changed symbols, however large they are. Only unmapped bytes count toward the 1,000.
+- An excerpt has all the bytes of the owner's changed symbols, however large they are, and even if only their axis moved. It has an axis's bytes only for the axis's owner. Only unmapped bytes count toward the 1,000.
 - Each mail is tried once. One that's refused doesn't stop the others, but a relay that's down or refuses the login does. Running the command again mails every owner again.
 - A run that's interrupted has named the owners who were mailed so far, and says nothing of the rest. The mail that was on its way may have arrived.
 - `--out` can't name one of the inputs.
