@@ -74,6 +74,35 @@ test "an overlap is refused before the images are even read" with scenarios {
   })
 }
 
+test "a wrong axis is refused before the images are even read" with scenarios {
+  start = """
+    name,address,type,order,factor,offset,units,axes,owner,row_axis,column_axis
+    speed,0x0,u8,,100,-3200,rpm,4,ann@example.com,,
+    boost_limit,0x4,u8,,2,,kPa,4,cy@example.com,speed,
+    """
+  with_tool(() => {
+    remove_file("old.bin")
+    write_file("symbols.csv", "{start}\nspark,0x8,u8,,0.5,-30,deg,3x4,bo@example.com,speed,speed")
+    expect run_command(compare_and_mail) == refused(
+      "symbols.csv: spark can't have speed as its row_axis: that has 4 points, and needs 3"
+    )
+
+    write_file("symbols.csv", "{start}\nwastegate,0x8,u8,,,,%,4,cy@example.com,Speed,")
+    expect run_command(compare_only)
+      == refused("symbols.csv: wastegate can't have Speed as its row_axis: no symbol has that name")
+
+    write_file("symbols.csv", "{start}\nwastegate,0x8,u8,,,,%,4,cy@example.com,boost_limit,")
+    expect run_command(compare_only) == refused(
+      "symbols.csv: wastegate can't have boost_limit as its row_axis: that names an axis itself"
+    )
+
+    // No name has a control character, and none reaches the terminal.
+    write_file("symbols.csv", "{start}\nwastegate,0x8,u8,,,,%,4,cy@example.com,\u{1b}[2Jspeed,")
+    ran = run_command(compare_only)
+    expect ran.exit_code == 2 and ran.stderr.contains("wastegate") and not ran.stderr.has(0x1b)
+  })
+}
+
 test "inputs that don't go together are refused" with scenarios {
   with_tool(() => {
     expect run_command("{compare_only} --base 0x1") == refused(

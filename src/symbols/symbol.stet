@@ -20,6 +20,17 @@ pub fn Shape.element_count(self) -> Int {
   }
 }
 
+// A curve's points count as its rows.
+pub type Direction = row | column
+
+// Returns how many breakpoints an axis needs, or none if this shape can't have one there.
+pub table axis_size(shape: Shape, direction: Direction) -> AxisSize? {
+  :curve(points)   | :row    => points
+  :map(rows, _)    | :row    => rows
+  :map(_, columns) | :column => columns
+  _                | _       => none
+}
+
 pub data Symbol {
   name: Text,
   address: Address,
@@ -28,6 +39,15 @@ pub data Symbol {
   scaling: Scaling,
   units: Text,
   owner: smtp.Address,
+  row_axis: Text? = none,  // An axis is the name of the curve that has the breakpoints.
+  column_axis: Text? = none,
+}
+
+pub fn Symbol.axis_name(self, direction: Direction) -> Str? {
+  match direction {
+    :row => @row_axis
+    :column => @column_axis
+  }
 }
 
 // The address after the symbol's last byte.

@@ -1,10 +1,14 @@
-// A set of symbols in which no two share a byte. A comparison needs one, and only this module can
-// make one, so an overlap is always refused first.
+// A set of symbols in which no two share a byte, and every axis fits. A comparison needs one, and
+// only this module can make one, so an overlap or a wrong axis is always refused first.
 pub module
 
-import ./symbol { Symbol }
+import ./axis { BadAxis, axis_fault }
+import ./symbol { Direction, Symbol }
 
-pub type SymbolTable { pub readonly symbols: List<Symbol> }
+pub type SymbolTable {
+  pub readonly symbols: List<Symbol>,
+  positions: Map<Text, Int>,  // Where each name is in `symbols`.
+}
   // Each symbol ends before any later one starts.
   claim every i in 0..@symbols.size {
     every j in i + 1..@symbols.size { @symbols[i].end() <= @symbols[j].address }
@@ -28,9 +32,9 @@ pub spec fn has_overlap(symbols: [Symbol]) -> Bool {
   }
 }
 
-// The symbols may come in any order. Fails with an Overlap.
-pub fn SymbolTable.of(symbols: [Symbol]) -> SymbolTable fails Overlap {
-  claim fails == has_overlap(symbols)
+// The symbols may come in any order.
+pub fn SymbolTable.of(symbols: [Symbol]) -> SymbolTable fails Overlap | BadAxis {
+  claim (fails Overlap) == has_overlap(symbols)
   claim if succeeds { is_permutation(result.symbols, symbols) }
 
   sorted = symbols.sorted_by(symbol => symbol.address)
@@ -40,7 +44,29 @@ pub fn SymbolTable.of(symbols: [Symbol]) -> SymbolTable fails Overlap {
     }
   }
 
-  SymbolTable { symbols: sorted }
+  var positions = Map<Text, Int>()
+  for at, symbol in sorted { positions[symbol.name] = at }
+
+  for symbol in sorted {
+    for direction in Direction.all {
+      name = symbol.axis_name(direction) else continue
+      if axis_fault(symbol, direction, find(sorted, positions, name)) is some(fault) {
+        fail BadAxis { symbol: symbol.name, direction, axis: name, fault }
+      }
+    }
+  }
+
+  SymbolTable { symbols: sorted, positions }
+}
+
+fn find(symbols: [Symbol], positions: Map<Text, Int>, name: Str) -> read Symbol? {
+  symbols[try positions.get(name)]
+}
+
+// Returns the curve that one of this table's symbols names as an axis, or none if it names none.
+pub fn SymbolTable.axis(self, symbol: Symbol, direction: Direction) -> read Symbol? {
+  name = try symbol.axis_name(direction)
+  find(@symbols, @positions, name) else panic("the table's axes were checked")
 }
 
 // Whether the byte at this address belongs to a symbol.

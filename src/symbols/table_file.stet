@@ -7,10 +7,10 @@ import decoding/element { ByteOrder, ElementType, Encoding }
 import decoding/exact { Exact }
 import decoding/scaling { Scaling }
 import decoding/span
+import ./axis { BadAxis }
 import ./symbol { AxisSize, Shape, Symbol }
 import ./symbol_table { Overlap, SymbolTable }
 
-// The header has to name every one, or a misspelled `factor` would quietly mean 1.
 pub table Column | expected: Str {
   name           | "a name with no control characters"
   address        | "a number below 2^56, in decimal or in hex after 0x"
@@ -21,7 +21,12 @@ pub table Column | expected: Str {
   units          | "text with no control characters"
   axes           | "nothing, POINTS or ROWSxCOLUMNS, each from 1 to 100000000"
   owner          | "one e-mail address"
+  row_axis       | "nothing, or the name of a curve"
+  column_axis    | "nothing, or the name of a curve"
 }
+
+// The header has to name all the others, or a misspelled `factor` would quietly mean 1.
+fn Column.is_optional(self) -> Bool { self is :row_axis | :column_axis }
 
 pub type TableError =
   | missing_column(Column)
@@ -41,13 +46,13 @@ pub TableError is Shown {
   }
 }
 
-pub fn parse(text: Str) -> SymbolTable fails TableError | csv.ParseError | Overlap {
+pub fn parse(text: Str) -> SymbolTable fails TableError | csv.ParseError | Overlap | BadAxis {
   // A named reader would refuse any heading that's repeated, even over columns that are ignored.
   var reader = csv.reader(text, ',')
   headings = if reader.next() { reader.row.map(cell => cell.trim().lower_ascii()) } else { [] }
   for column in Column.all {
     count = headings.count(heading => heading == column.name)
-    if count == 0 { fail TableError.missing_column(column) }
+    if count == 0 and not column.is_optional() { fail TableError.missing_column(column) }
     if count > 1 { fail TableError.repeated_column(column) }
   }
 
@@ -81,7 +86,15 @@ fn read_symbol(row: Row) -> Symbol {
   units = read_cell(row, :units, text => printable(text))
   shape = read_cell(row, :axes, text => parse_shape(text))
   owner = read_cell(row, :owner, text => smtp.Address.parse(text))
-  Symbol { name, address, encoding: Encoding { element, order }, shape, scaling, units, owner }
+  (row_axis, column_axis) = (read_axis(row, :row_axis), read_axis(row, :column_axis))
+  encoding = Encoding { element, order }
+  Symbol { name, address, encoding, shape, scaling, units, owner, row_axis, column_axis }
+}
+
+// The name can't be checked until the whole table has been read.
+fn read_axis(row: Row, column: Column) -> Text? {
+  name = row.cells[try row.headings.find(column.name)].trim()
+  if name.is_empty() { none } else { name }
 }
 
 fn read_cell<T: Owned>(row: Row, column: Column, convert: fn(Str) -> T?) -> T {

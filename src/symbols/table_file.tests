@@ -1,3 +1,5 @@
+import ./symbol { Direction }
+
 const header = "name,address,type,order,factor,offset,units,axes,owner\n"
 
 test "every column is read" {
@@ -64,8 +66,24 @@ test "other columns make no difference, wherever they are" (others: List<(u8, Ot
 
 test "a column that's used can't be there twice" (position: u8, column: Column) {
   expect parse(with_columns([
+    (0, "row_axis", ""),
+    (0, "column_axis", ""),
     (position, " {column.name.upper_ascii()}", "1"),
   ])) fails TableError.repeated_column(_)
+}
+
+test "the header may have either axis's column without the other" {
+  direction = each(Direction.all)
+  symbol_table = parse(
+    " {direction.name.upper_ascii()}_Axis," + header + """
+       engine speed ,spark,0,u8,,,,,2x2,a@b.c
+      ,engine speed,4,u8,,,,,2,a@b.c
+      """
+  )
+  for other in Direction.all {
+    axis = symbol_table.axis(symbol_table.symbols[0], other)
+    expect axis?.address == if other == direction { some(4) } else { none }
+  }
 }
 
 fn refusal(rows: Str) -> Text {
