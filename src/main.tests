@@ -218,6 +218,38 @@ test "each owner of a changed symbol gets one mail, about their own" with scenar
   })
 }
 
+test "when a breakpoint moves, each owner who uses it is mailed once, or is named as missed"
+    with scenarios {
+  with_tool(() => {
+    write_file("old.bin", "abcdefghij")
+    write_file("new.bin", "aBcdefghij")
+    write_file(
+      "symbols.csv",
+      """
+        name,address,type,order,factor,offset,units,axes,owner,row_axis,column_axis
+        speed,0,u8,,,,,2,ann@example.com,,
+        spark,2,u8,,,,,2x2,bo@example.com,speed,speed
+        limit,6,u8,,,,,2,bo@example.com,speed,
+        other,8,u8,,,,,2,cy@example.com,,
+        """,
+    )
+    since = checkpoint()
+    ran = run_command(compare_and_mail)
+    expect (ran.exit_code, ran.stderr)
+      == (0, "calexplain: mailed ann@example.com\ncalexplain: mailed bo@example.com\n")
+    expect since.outgoing_calls("MAIL").size == 2
+    [to_ann] = since.outgoing_calls("MAIL ann@example.com") else panic("Ann gets one mail")
+    [to_bo] = since.outgoing_calls("MAIL bo@example.com") else panic("Bo gets one mail")
+    expect to_ann.contains("speed: curve") and not to_ann.contains("spark")
+    expect to_bo.contains("spark: 2x2 map") and to_bo.contains("limit: curve")
+    expect not to_bo.contains("speed: curve")
+
+    set_peer("relay", :down)
+    missed = run_command(compare_and_mail)
+    expect missed.exit_code == 1 and missed.stderr.contains("bo@example.com wasn't mailed")
+  })
+}
+
 test "after a rebuild, the report has every unmapped byte and a mail only counts them"
     with scenarios {
   with_tool(() => {

@@ -4,11 +4,12 @@ pub module
 import decoding/element { Raw, is_meaning, stored_number }
 import decoding/images { Images, Side }
 import decoding/span { Span }
-import symbols/symbol { Symbol }
+import symbols/symbol { Direction, Symbol }
 import symbols/symbol_table { SymbolTable }
 
 // Both lists are in order of address.
 pub type Comparison {
+  pub readonly symbol_table: SymbolTable,
   pub readonly images: Images,
   pub readonly changed: List<Symbol>,
   pub readonly unmapped: List<Span>,
@@ -29,15 +30,24 @@ pub OutsideImage is Shown {
   }
 }
 
-pub fn compare(symbol_table: SymbolTable, take images: Images) -> Comparison fails OutsideImage {
-  claim succeeds == symbol_table.symbols.all(
+pub fn compare(take symbol_table: SymbolTable, take images: Images) -> Comparison
+    fails OutsideImage {
+  spec symbols = (old symbol_table).symbols
+  claim succeeds == symbols.all(
     symbol => (old images).has(:before, symbol.span()) and (old images).has(:after, symbol.span())
   )
   claim if succeeds { result.images == old images }
+  claim if succeeds { identical(result.symbol_table, old symbol_table) }
 
-  // A symbol is reported if and only if one of its bytes changed, and never twice.
+  // A symbol is reported if and only if a byte changed in it or in one of its axes, and never
+  // twice.
   claim if succeeds {
-    result.changed == symbol_table.symbols.filter(symbol => result.images.differ_in(symbol.span()))
+    result.changed == symbols.filter(
+      symbol => result.images.differ_in(symbol.span())
+        or symbols.any(
+          axis => symbol.names_axis(axis.name) and result.images.differ_in(axis.span())
+        )
+    )
   }
 
   claim if succeeds {
@@ -50,8 +60,7 @@ pub fn compare(symbol_table: SymbolTable, take images: Images) -> Comparison fai
   claim if succeeds {
     every address: Int {
       result.unmapped.any(region => region.has(address))
-        == (result.images.differ_at(address)
-          and not symbol_table.symbols.any(symbol => symbol.covers(address)))
+        == (result.images.differ_at(address) and not symbols.any(symbol => symbol.covers(address)))
     }
   }
 
@@ -73,9 +82,17 @@ pub fn compare(symbol_table: SymbolTable, take images: Images) -> Comparison fai
     require_inside(images, :after, symbol)
   }
 
-  changed = symbol_table.symbols.filter(symbol => images.differ_in(symbol.span()))
+  changed = symbol_table.symbols.filter(symbol => has_changed(symbol_table, images, symbol))
   unmapped = unmapped_regions(symbol_table, images)
-  Comparison { images, changed, unmapped }
+  Comparison { symbol_table, images, changed, unmapped }
+}
+
+fn has_changed(symbol_table: SymbolTable, images: Images, symbol: Symbol) -> Bool {
+  images.differ_in(symbol.span())
+    or Direction.all.any(
+      direction => symbol_table.axis(symbol, direction) is some(axis)
+        and images.differ_in(axis.span())
+    )
 }
 
 spec fn are_in_order_and_apart(regions: [Span]) -> Bool {

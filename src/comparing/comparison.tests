@@ -79,3 +79,28 @@ test "finds just the changes that were made" (
   expect regions.flat_map(region => List.filled_by(region.size(), at => region.start + at)) == stray
   for at in 1..regions.size { expect regions[at - 1].end < regions[at].start }
 }
+
+test "a symbol changes with its own bytes and its axes', and with nothing else" {
+  symbol_table = table_file.parse("""
+    name,address,type,order,factor,offset,units,axes,owner,row_axis,column_axis
+    both,0,u8,,,,,1x1,a@b.c,load,speed
+    load,1,u8,,,,,1,a@b.c,,
+    twice,2,u8,,,,,1x1,a@b.c,speed,speed
+    columns,3,u8,,,,,1x1,a@b.c,,load
+    speed,4,u16,big,,,,1,a@b.c,,
+    points,6,u8,,,,,1,a@b.c,speed,
+    plain,7,u8,,,,,1,a@b.c,,
+    """)
+  (addresses, expected): (List<Int>, Str) = each(
+    ([], ""),
+    ([0], "both"),
+    ([1], "both load columns"),
+    ([4], "both twice speed points"),
+    ([5], "both twice speed points"),
+    ([6, 7], "points plain"),
+    ([0, 1, 2, 4, 5], "both load twice columns speed points"),
+  )
+  after = List.filled_by(8, at => u8(if addresses.has(at) { 1 } else { 0 }))
+  comparison = compare(symbol_table, Images { base: 0, before: List.filled(8, 0), after })
+  expect comparison.names().join(" ") == expected and comparison.unmapped.is_empty()
+}

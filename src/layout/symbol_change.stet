@@ -2,7 +2,7 @@
 import comparing/comparison { Comparison }
 import decoding/element { Encoding }
 import decoding/images { Side }
-import symbols/symbol { Shape, Symbol }
+import symbols/symbol { Direction, Shape, Symbol }
 import ./grid { grid }
 import ./text_table { number_table }
 
@@ -55,7 +55,11 @@ fn scalar_change(comparison: Comparison, symbol: Symbol) -> Text {
 }
 
 fn curve_change(comparison: Comparison, symbol: Symbol) -> Text {
+  axes = axis_change(comparison, symbol, :row, "points")
   changed = comparison.changed_elements(symbol)
+  count = share_text(changed, symbol, "point")
+  if changed.is_empty() { return "{axes}  {count} changed\n" }
+
   var rows: List<List<Text>> = [["point", "before", "after"]]
   for index in changed {
     before = value_text(comparison, :before, symbol, index)
@@ -63,15 +67,40 @@ fn curve_change(comparison: Comparison, symbol: Symbol) -> Text {
     rows.push(["[{index}]", before, after])
   }
 
-  total = symbol.shape.element_count().with_noun("point", "points")
-  "  {changed.size.with_commas()} of {total} changed{in_units(symbol)}\n{number_table(rows)}"
+  "{axes}  {count} changed{in_units(symbol)}\n{number_table(rows)}"
 }
 
 fn map_change(comparison: Comparison, symbol: Symbol, rows: Int, columns: Int) -> Text {
+  axes = axis_change(comparison, symbol, :row, "rows")
+    + axis_change(comparison, symbol, :column, "columns")
   changed = comparison.changed_elements(symbol)
+  count = share_text(changed, symbol, "cell")
+  if changed.is_empty() { return "{axes}  {count} changed\n" }
+
   cells = grid(rows, columns, changed, (side, index) => value_text(comparison, side, symbol, index))
-  total = symbol.shape.element_count().with_noun("cell", "cells")
-  "  {changed.size.with_commas()} of {total} changed (marked *){in_units(symbol)}\n{cells}"
+  "{axes}  {count} changed (marked *){in_units(symbol)}\n{cells}"
+}
+
+// Names the symbol's axis in this direction, if it has one, and lists the breakpoints that moved.
+fn axis_change(comparison: Comparison, symbol: Symbol, direction: Direction, labeled: Str) -> Text {
+  axis = comparison.symbol_table.axis(symbol, direction) else return ""
+  heading = "  {labeled} by {axis.name}{in_units(axis)}"
+  moved = comparison.changed_elements(axis)
+  if moved.is_empty() { return "{heading}\n" }
+
+  var text = "{heading}: {share_text(moved, axis, "breakpoint")} moved\n"
+  for index in moved {
+    before = value_text(comparison, :before, axis, index)
+    after = value_text(comparison, :after, axis, index)
+    text.add("    [{index}] {before} -> {after}\n")
+  }
+
+  text
+}
+
+// Says how many of a symbol's elements these are, as in "1 of 12 cells".
+fn share_text(indexes: [Int], symbol: Symbol, noun: Str) -> Text {
+  "{indexes.size.with_commas()} of {symbol.shape.element_count().with_noun(noun)}"
 }
 
 fn in_units(symbol: Symbol) -> Text {

@@ -134,3 +134,45 @@ test "each cell of a grid has the value for its side, row and column" (
     expect marked.filter(mark => mark.0 == side).map(mark => mark.1).sorted() == changed
   }
 }
+
+// Returns the entry of each changed symbol, in order of address.
+fn entries(rows: Str, before: [u8], after: [u8]) -> List<Text> {
+  header = "name,address,type,order,factor,offset,units,axes,owner,row_axis,column_axis"
+  compared = compare(table_file.parse("{header}\n{rows}"), Images { base: 0, before, after })
+  compared.changed.map(symbol => explain(compared, symbol))
+}
+
+test "if only an axis moved, an entry lists the breakpoints and has no table" {
+  rows = """
+    speed,0,u8,,100,-3200,rpm,4,a@b.c,,
+    gear,4,i16,big,-0.5,,,1,a@b.c,,
+    fuel,6,u8,,,,mg,1x4,a@b.c,gear,speed
+    limit,10,u8,,2,,kPa,1,a@b.c,gear,
+    """
+  expect entries(rows, "*4>H\u{0}\u{2}abcde", "+4@H\u{0}\u{2}abcde")[1..] == [
+    """
+      fuel: 1x4 map, u8, at 0x00000006-0x00000009
+        rows by gear
+        columns by speed, in rpm: 2 of 4 breakpoints moved
+          [0] 1000 -> 1100
+          [2] 3000 -> 3200
+        0 of 4 cells changed
+
+      """,
+  ]
+  expect entries(rows, "*4>H\u{0}\u{2}abcde", "*4>H\u{1}\u{2}abcde").last() == """
+    limit: curve, u8, at 0x0000000a
+      points by gear: 1 of 1 breakpoint moved
+        [0] -1 -> -129
+      0 of 1 point changed
+
+    """
+}
+
+test "breakpoints are counted with commas, and numbered without" {
+  rows = "time,0,u8,,,,,1200,a@b.c,,\nramp,1200,u8,,,,,1200,a@b.c,time,"
+  after = "a".repeat(100) + "b".repeat(1100) + "a".repeat(1200)
+  ramp = entries(rows, "a".repeat(2400), after)[1]
+  expect ramp.lines()[1] == "  points by time: 1,100 of 1,200 breakpoints moved"
+  expect ramp.ends_with("\n    [1199] 97 -> 98\n  0 of 1,200 points changed\n")
+}

@@ -124,3 +124,27 @@ test "a mail has all of up to 1,000 unmapped bytes, and only counts more" (rebui
     }
   }
 }
+
+test "a mail shows somebody else's breakpoints, but has no entry or excerpt for their axis" {
+  symbol_table = table_file.parse("""
+    name,address,type,order,factor,offset,units,axes,owner,row_axis
+    limit,0,u8,,,,,2,ann@example.com,speed
+    speed,2,u8,,100,,rpm,2,bo@example.com,
+    """)
+  images = Images { base: 0, before: [1, 2, 10, 20], after: [1, 2, 10, 25] }
+  mail = first_mail(compare(symbol_table, images))
+  expect mail.subject == "Calibration changes: 1 of your symbols in new.bin"
+  expect mail.text.ends_with("""
+    2 symbols and 0 unmapped regions changed.
+
+    == ann@example.com: 1 changed symbol ==
+
+    limit: curve, u8, at 0x00000000-0x00000001
+      points by speed, in rpm: 1 of 2 breakpoints moved
+        [1] 2000 -> 2500
+      0 of 2 points changed
+
+    """)
+  expect mail.attachments.map(file => file.bytes.utf8_lossy())
+    == ["# limit\n0x00000000  01 02\n", "# limit\n0x00000000  01 02\n"]
+}

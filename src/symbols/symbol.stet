@@ -50,6 +50,10 @@ pub fn Symbol.axis_name(self, direction: Direction) -> Str? {
   }
 }
 
+pub spec fn Symbol.names_axis(self, name: [u8]) -> Bool {
+  (@row_axis is some(row) and row == name) or (@column_axis is some(column) and column == name)
+}
+
 // The address after the symbol's last byte.
 pub fn Symbol.end(self) -> Int {
   claim result > @address
