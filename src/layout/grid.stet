@@ -1,16 +1,19 @@
 // The before-and-after grid of a map.
 import decoding/images { Side }
+import symbols/symbol { Direction }
 import ./text_table { number_table }
 
 // A wider grid goes on below, so that it still fits in a mail.
 const columns_per_block = 8
 
 // Shows the rows and columns that have a changed cell, and their neighbors. `changed` has the
-// changed cells' indexes, counted a row at a time, and `cell_text` is given such an index.
+// changed cells' indexes, counted a row at a time, and `cell_text` is given such an index. `label`
+// is given the number of a row or a column.
 internal fn grid(
   rows: Int,
   columns: Int,
   changed: [Int],
+  label: fn(Side, Direction, Int) -> Text,
   cell_text: fn(Side, Int) -> Text,
 ) -> Text {
   is_changed = Set.of(changed)
@@ -21,10 +24,10 @@ internal fn grid(
   for block in shown_columns.chunks(columns_per_block) {
     var lines = List<List<Text>>()
     for side in Side.all {
-      lines.push(line_of("{side}", block, column => "[{column}]"))
+      lines.push(line_of("{side}", block, column => label(side, :column, column)))
       for at, row in shown_rows {
         if follows_gap(shown_rows, at) { lines.push([gap_mark]) }
-        lines.push(line_of("[{row}]", block, column => {
+        lines.push(line_of(label(side, :row, row), block, column => {
           index = row * columns + column
           mark = if is_changed.has(index) { "*" } else { "" }
           "{mark}{cell_text(side, index)}"

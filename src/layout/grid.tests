@@ -1,6 +1,6 @@
 // Each cell says which one it is.
 fn labeled_grid(rows: Int, columns: Int, changed: [Int]) -> Text {
-  grid(rows, columns, changed, (side, index) => "{side.name[..1]}{index}")
+  grid(rows, columns, changed, (_, _, at) => "[{at}]", (side, index) => "{side.name[..1]}{index}")
 }
 
 test "only the cells around a change are shown" {

@@ -60,14 +60,23 @@ fn curve_change(comparison: Comparison, symbol: Symbol) -> Text {
   count = share_text(changed, symbol, "point")
   if changed.is_empty() { return "{axes}  {count} changed\n" }
 
-  var rows: List<List<Text>> = [["point", "before", "after"]]
-  for index in changed {
-    before = value_text(comparison, :before, symbol, index)
-    after = value_text(comparison, :after, symbol, index)
-    rows.push(["[{index}]", before, after])
+  var rows: List<List<Text>> = if symbol.row_axis is none {
+    [["point", "before", "after"]]
+  } else {
+    [["point", "at", "before", "at", "after"]]
   }
 
+  for index in changed { rows.push(point_row(comparison, symbol, index)) }
   "{axes}  {count} changed{in_units(symbol)}\n{number_table(rows)}"
+}
+
+fn point_row(comparison: Comparison, symbol: Symbol, index: Int) -> List<Text> {
+  before = value_text(comparison, :before, symbol, index)
+  after = value_text(comparison, :after, symbol, index)
+  axis = comparison.symbol_table.axis(symbol, :row) else return ["[{index}]", before, after]
+  before_at = breakpoint_text(comparison, :before, axis, index)
+  after_at = breakpoint_text(comparison, :after, axis, index)
+  ["[{index}]", before_at, before, after_at, after]
 }
 
 fn map_change(comparison: Comparison, symbol: Symbol, rows: Int, columns: Int) -> Text {
@@ -77,8 +86,30 @@ fn map_change(comparison: Comparison, symbol: Symbol, rows: Int, columns: Int) -
   count = share_text(changed, symbol, "cell")
   if changed.is_empty() { return "{axes}  {count} changed\n" }
 
-  cells = grid(rows, columns, changed, (side, index) => value_text(comparison, side, symbol, index))
+  cells = grid(
+    rows,
+    columns,
+    changed,
+    (side, direction, at) => grid_label(comparison, side, symbol, direction, at),
+    (side, index) => value_text(comparison, side, symbol, index),
+  )
   "{axes}  {count} changed (marked *){in_units(symbol)}\n{cells}"
+}
+
+fn grid_label(
+  comparison: Comparison,
+  side: Side,
+  symbol: Symbol,
+  direction: Direction,
+  at: Int,
+) -> Text {
+  axis = comparison.symbol_table.axis(symbol, direction) else return "[{at}]"
+  "[{at}]={breakpoint_text(comparison, side, axis, at)}"
+}
+
+fn breakpoint_text(comparison: Comparison, side: Side, axis: Symbol, index: Int) -> Text {
+  mark = if comparison.images.differ_in(axis.element_span(index)) { "*" } else { "" }
+  "{mark}{value_text(comparison, side, axis, index)}"
 }
 
 // Names the symbol's axis in this direction, if it has one, and lists the breakpoints that moved.

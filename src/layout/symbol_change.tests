@@ -176,3 +176,102 @@ test "breakpoints are counted with commas, and numbered without" {
   expect ramp.lines()[1] == "  points by time: 1,100 of 1,200 breakpoints moved"
   expect ramp.ends_with("\n    [1199] 97 -> 98\n  0 of 1,200 points changed\n")
 }
+
+test "a curve's changed points are shown at each image's breakpoints" {
+  rows = "warmup,0x0,u8,,,,%,5,a@b.c,coolant,\ncoolant,0x5,i16,big,0.25,-4196,°C,5,a@b.c,,"
+  expect entries(rows, "xniddA@A|B0BlBl", "}npdeA@A|BDBlBl")[0] == """
+    warmup: curve, u8, at 0x00000000-0x00000004
+      points by coolant, in °C: 1 of 5 breakpoints moved
+        [2] 40 -> 45
+      3 of 5 points changed, in %
+      point   at  before   at  after
+        [0]  -20     120  -20    125
+        [2]  *40     105  *45    112
+        [4]   55     100   55    101
+
+    """
+}
+
+// A symbol's elements. As above, each is its own index, and a changed one has 100 added.
+data Run { size: Int, changed: List<Int> }
+
+fn Run.of(size: Int, picks: [u8]) -> Run {
+  Run { size, changed: Set.of(picks.map(pick => Int(pick) % size)).keys().sorted() }
+}
+
+fn Run.value(self, side: Side, at: Int) -> Int {
+  if side is :after and @changed.has(at) { at + 100 } else { at }
+}
+
+fn Run.marked(self, side: Side, at: Int, offset: Int) -> Text {
+  "{if @changed.has(at) { "*" } else { "" }}{@value(side, at) + offset}"
+}
+
+// The symbol comes first, and then the axes `down` and `across`, with offsets of 1000 and 2000.
+fn explained_with_axes(shape: Str, axes: Str, cells: Run, down: Run, across: Run) -> Text {
+  rows = """
+    s,0,u8,,,,,{shape},a@b.c,{axes}
+    down,{cells.size},u8,,,1000,,{down.size},a@b.c,,
+    across,{cells.size + down.size},u8,,,2000,,{across.size},a@b.c,,
+    """
+  [before, after] = Side.all.map(
+    side => [cells, down, across].flat_map(
+      run => List.filled_by(run.size, at => u8(run.value(side, at)))
+    )
+  ) else panic("there are two sides")
+  entries(rows, before, after)[0]
+}
+
+test "each changed point has its own breakpoint from each image" (
+  points: SmallAxis,
+  pick: u8,
+  picks: [u8],
+  moves: [u8],
+) {
+  (curve, down) = (Run.of(points, [pick] + picks), Run.of(points, moves))
+  rows = explained_with_axes("{points}", "down,", curve, down, Run.of(1, []))
+    .lines()[4 + down.changed.size..]
+    .map(line => line.words().list().join(" "))
+  expect rows == curve.changed.map(
+    at => "[{at}] {down.marked(:before, at, 1000)} {at} {down.marked(:after, at, 1000)} {at + 100}"
+  )
+}
+
+test "a grid is as it is without axes, but each label has its own breakpoint from that image" (
+  rows: SmallAxis,
+  columns: SmallAxis,
+  pick: u8,
+  picks: [u8],
+  row_moves: [u8],
+  column_moves: [u8],
+) {
+  cells = Run.of(rows * columns, [pick] + picks)
+  (down, across) = (Run.of(rows, row_moves), Run.of(columns, column_moves))
+  plain = grid_words(explained_changes("{rows}x{columns}", cells.size, cells.changed))
+  for axes in ["down,across", "down,", ",across"] {
+    var expected = copy plain, side = Side.before
+    for edit words in expected {
+      if words.is_empty() { continue }
+      side = Side.from_name(words[0]) else side
+      for position in 0..words.size {
+        at = words[position].trim_chars(ascii_set("[]")).to_int() else continue
+        if not words[position].starts_with("[") { continue }
+        if position == 0 and axes.contains("down") {
+          words[0].add("={down.marked(side, at, 1000)}")
+        }
+
+        if position > 0 and axes.contains("across") {
+          words[position].add("={across.marked(side, at, 2000)}")
+        }
+      }
+    }
+
+    expect grid_words(explained_with_axes("{rows}x{columns}", axes, cells, down, across))
+      == expected
+  }
+}
+
+fn grid_words(entry: Str) -> List<List<Text>> {
+  (_, some(cells)) = entry.cut_text("(marked *)\n") else panic("a cell changed")
+  cells.lines().map(line => line.words().map(word => copy word))
+}
