@@ -165,3 +165,20 @@ pub fn Comparison.changed_elements(self, symbol: Symbol) -> List<Int> {
 
   indexes
 }
+
+// Whether a curve's points in the after image step both up and down, or any is a NaN. Stored values
+// will do, since scaling either keeps every step's direction or reverses every one.
+pub fn Comparison.is_out_of_order(self, curve: Symbol) -> Bool {
+  var steps_up = false, steps_down = false
+  for index in 0..curve.shape.element_count() {
+    point = @value(:after, curve, index)
+    if point.is_nan() { return true }
+    if index == 0 { continue }
+
+    previous = @value(:after, curve, index - 1)
+    if previous.is_below(point) { steps_up = true }
+    if point.is_below(previous) { steps_down = true }
+  }
+
+  steps_up and steps_down
+}

@@ -1,3 +1,4 @@
+import codec
 import decoding/element { ElementType }
 import symbols/table_file
 
@@ -103,4 +104,56 @@ test "a symbol changes with its own bytes and its axes', and with nothing else" 
   after = List.filled_by(8, at => u8(if addresses.has(at) { 1 } else { 0 }))
   comparison = compare(symbol_table, Images { base: 0, before: List.filled(8, 0), after })
   expect comparison.names().join(" ") == expected and comparison.unmapped.is_empty()
+}
+
+// The points are in hex, with spaces between them.
+fn is_misordered(element: ElementType, points: Str) -> Bool {
+  after = codec.from_hex(points.replace(" ", "")) else panic("that's hex")
+  symbol_table = table_of("a,0,{element},big,,,,{after.size / element.size},a@b.c")
+  comparison = compare(symbol_table, Images { base: 0, before: List.filled(after.size, 0), after })
+  comparison.is_out_of_order(symbol_table.symbols[0])
+}
+
+test is_misordered {
+  :u8, "05"                          => false
+  :u8, "01 01 02 02 ff"              => false
+  :u8, "01 02 02 01"                 => true
+  :i8, "ff 00 01"                    => false
+  :i8, "00 01 ff"                    => true
+  :u64, "fffffffffffffffe ffffffffffffffff fffffffffffffffe" => true
+  :u64, "0000000000000001 7fffffffffffffff 8000000000000000" => false
+  :i64, "8000000000000000 7ffffffffffffffe 7fffffffffffffff" => false
+  :f16, "fc00 c000 bc00 0000 8000 0000 0001 7c00 7c00" => false
+  :f16, "0000 8001 0000"             => true
+  :f16, "7e20"                       => true
+  :f16, "3c00 4000 fe00"             => true
+  :f32, "7f800000 7f800000 80000000 00000000 bf800000 ff800000" => false
+  :f32, "3f800000 3f800001 3f800000" => true
+  :f32, "ffffffff 3f800000"          => true
+  :f32, "3f800000 7f800001 40000000" => true
+}
+
+// Each has its place among the numbers, and its bits as a float of each size.
+table Point  | rank: Int | half: Str | single: Str {
+  lowest     | -2        | "fc00"    | "ff800000"
+  minus_one  | -1        | "bc00"    | "bf800000"
+  minus_zero | 0         | "8000"    | "80000000"
+  zero       | 0         | "0000"    | "00000000"
+  tiny       | 1         | "0001"    | "00000001"
+  highest    | 2         | "7c00"    | "7f800000"
+}
+
+test "points are in order just if sorting them, one way or the other, changes nothing" (
+  first: Point,
+  others: List<Point>,
+) {
+  drawn = [first] + others
+  rising = drawn.sorted_by(point => point.rank)
+  for points in [drawn, rising, rising.reversed(), rising + [first]] {
+    ranks = points.map(point => point.rank)
+    expected = ranks != ranks.sorted() and ranks != ranks.sorted().reversed()
+    expect is_misordered(:f16, points.map(point => point.half).join(" ")) == expected
+    expect is_misordered(:f32, points.map(point => point.single).join(" ")) == expected
+    expect is_misordered(:i8, codec.hex(ranks.map(rank => u8.wrap(rank)))) == expected
+  }
 }

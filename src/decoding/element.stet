@@ -26,6 +26,25 @@ pub type ByteOrder = little | big
 // in a case of their own. They're common, since erased flash reads as one.
 pub type Raw = unsigned(u64) | signed(Int) | half(F16) | single(F32) | single_nan(bits: u32)
 
+pub fn Raw.is_nan(self) -> Bool {
+  match self {
+    :unsigned(_) | :signed(_) | :single(_) => false
+    :half(x) => x.to_f32().is_nan()
+    :single_nan(_) => true
+  }
+}
+
+// Compares two values of one type as numbers, so -0 isn't below 0. Neither may be a NaN.
+pub fn Raw.is_below(self, other: Raw) -> Bool {
+  match (self, other) {
+    (:unsigned(a), :unsigned(b)) => a < b
+    (:signed(a), :signed(b)) => a < b
+    (:half(a), :half(b)) => a.to_f32() < b.to_f32()
+    (:single(a), :single(b)) => a < b
+    else => panic("both are numbers of one type")
+  }
+}
+
 pub data Encoding { element: ElementType, order: ByteOrder }
 
 // The number that the bytes spell in this order, without a sign.

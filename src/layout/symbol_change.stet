@@ -55,7 +55,7 @@ fn scalar_change(comparison: Comparison, symbol: Symbol) -> Text {
 }
 
 fn curve_change(comparison: Comparison, symbol: Symbol) -> Text {
-  axes = axis_change(comparison, symbol, :row, "points")
+  axes = use_as_axis(comparison, symbol) + axis_change(comparison, symbol, :row, "points")
   changed = comparison.changed_elements(symbol)
   count = share_text(changed, symbol, "point")
   if changed.is_empty() { return "{axes}  {count} changed\n" }
@@ -110,6 +110,15 @@ fn grid_label(
 fn breakpoint_text(comparison: Comparison, side: Side, axis: Symbol, index: Int) -> Text {
   mark = if comparison.images.differ_in(axis.element_span(index)) { "*" } else { "" }
   "{mark}{value_text(comparison, side, axis, index)}"
+}
+
+// Says how many symbols have this curve as an axis, if any do.
+fn use_as_axis(comparison: Comparison, curve: Symbol) -> Text {
+  users = comparison.symbol_table.user_count(curve)
+  if users == 0 { return "" }
+
+  warning = if comparison.is_out_of_order(curve) { ", out of order in the after image" } else { "" }
+  "  axis of {users.with_noun("symbol", "symbols")}{warning}\n"
 }
 
 // Names the symbol's axis in this direction, if it has one, and lists the breakpoints that moved.

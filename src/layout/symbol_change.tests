@@ -275,3 +275,18 @@ fn grid_words(entry: Str) -> List<List<Text>> {
   (_, some(cells)) = entry.cut_text("(marked *)\n") else panic("a cell changed")
   cells.lines().map(line => line.words().map(word => copy word))
 }
+
+test "an axis counts each symbol that names it once, and only the after image's order" {
+  rows = """
+    speed,0,u8,,-1,,,3,a@b.c,,
+    twice,3,u8,,,,,3x3,a@b.c,speed,speed
+    columns,12,u8,,,,,1x3,a@b.c,,speed
+    points,15,u8,,,,,3,a@b.c,speed,
+    plain,18,u8,,,,,3,a@b.c,,
+    """
+  (sorted, mistyped) = ("abc{"x".repeat(15)}abc", "azc{"x".repeat(15)}azc")
+  expect entries(rows, mistyped, sorted)[0].lines()[1] == "  axis of 3 symbols"
+  shown = entries(rows, sorted, mistyped)
+  expect shown[0].lines()[1] == "  axis of 3 symbols, out of order in the after image"
+  expect not shown[1..].any(entry => entry.contains("axis of") or entry.contains("out of order"))
+}

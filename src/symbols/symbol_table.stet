@@ -7,7 +7,8 @@ import ./symbol { Direction, Symbol }
 
 pub type SymbolTable {
   pub readonly symbols: List<Symbol>,
-  positions: Map<Text, Int>,  // Where each name is in `symbols`.
+  positions: Map<Text, Int>,    // Where each name is in `symbols`.
+  user_counts: Map<Text, Int>,  // How many symbols name each axis.
 }
   // Each symbol ends before any later one starts.
   claim every i in 0..@symbols.size {
@@ -56,7 +57,17 @@ pub fn SymbolTable.of(symbols: [Symbol]) -> SymbolTable fails Overlap | BadAxis 
     }
   }
 
-  SymbolTable { symbols: sorted, positions }
+  SymbolTable { symbols: sorted, positions, user_counts: count_users(sorted) }
+}
+
+fn count_users(symbols: [Symbol]) -> Map<Text, Int> {
+  var counts = Map<Text, Int>()
+  for symbol in symbols {
+    if symbol.row_axis is some(name) { counts.increment(name) }
+    if symbol.column_axis is some(name) and symbol.row_axis != name { counts.increment(name) }
+  }
+
+  counts
 }
 
 fn find(symbols: [Symbol], positions: Map<Text, Int>, name: Str) -> read Symbol? {
@@ -68,6 +79,9 @@ pub fn SymbolTable.axis(self, symbol: Symbol, direction: Direction) -> read Symb
   name = try symbol.axis_name(direction)
   find(@symbols, @positions, name) else panic("the table's axes were checked")
 }
+
+// How many symbols name this one as an axis.
+pub fn SymbolTable.user_count(self, symbol: Symbol) -> Int { @user_counts.get(symbol.name) else 0 }
 
 // Whether the byte at this address belongs to a symbol.
 pub fn SymbolTable.describes(self, address: Int) -> Bool {
