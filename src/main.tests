@@ -65,6 +65,224 @@ test "the report is printed, or saved" with scenarios {
   })
 }
 
+fn report_of(before: Str, after: Str, symbols: Str) -> Text {
+  write_file("old.bin", before)
+  write_file("new.bin", after)
+  write_file("symbols.csv", symbols)
+  ran = run_command(compare_only)
+  expect (ran.exit_code, ran.stderr) == (0, "")
+  ran.stdout
+}
+
+test "a map's rows and columns are labeled by their breakpoints" with scenarios {
+  symbols = """
+    name,address,type,order,factor,offset,units,axes,owner,row_axis,column_axis
+    spark,0x7,u8,,0.5,-30,deg,3x4,bo@example.com,load,speed
+    speed,0x0,u8,,100,-3200,rpm,4,ann@example.com,,
+    load,0x4,u8,,,-32,%,3,ann@example.com,,
+    """
+  expected = """
+    Calibration changes
+      before  old.bin  19 bytes
+      after   new.bin  19 bytes
+    1 symbol and 0 unmapped regions changed.
+
+    == bo@example.com: 1 changed symbol ==
+
+    spark: 3x4 map, u8, at 0x00000007-0x00000012
+      rows by load, in %
+      columns by speed, in rpm
+      1 of 12 cells changed (marked *), in deg
+      before  [1]=2000  [2]=3000  [3]=4000
+      [0]=20        12        14        16
+      [1]=40        10       *12        14
+      [2]=60         8        10        12
+       after  [1]=2000  [2]=3000  [3]=4000
+      [0]=20        12        14        16
+      [1]=40        10     *13.5        14
+      [2]=60         8        10        12
+
+    """
+  before = `*4>H4H\PTX\LPTXHLPT`
+  after = `*4>H4H\PTX\LPWXHLPT`
+  with_tool(() => { expect report_of(before, after, symbols) == expected })
+}
+
+test "a moved breakpoint changes each symbol that uses it, under its own owner" with scenarios {
+  symbols = """
+    name,address,type,order,factor,offset,units,axes,owner,row_axis,column_axis
+    speed,0x0,u8,,100,-3200,rpm,4,ann@example.com,,
+    load,0x4,u8,,,-32,%,3,ann@example.com,,
+    spark,0x7,u8,,0.5,-30,deg,3x4,bo@example.com,load,speed
+    fuel,0x13,u8,,,,mg,3x4,cy@example.com,load,speed
+    boost_limit,0x1f,u8,,2,,kPa,4,cy@example.com,speed,
+    egr,0x23,u8,,,,%,3,cy@example.com,load,
+    """
+  expected = """
+    Calibration changes
+      before  old.bin  38 bytes
+      after   new.bin  38 bytes
+    4 symbols and 0 unmapped regions changed.
+
+    == ann@example.com: 1 changed symbol ==
+
+    speed: curve, u8, at 0x00000000-0x00000003
+      axis of 3 symbols
+      1 of 4 points changed, in rpm
+      point  before  after
+        [2]    3000   3200
+
+    == bo@example.com: 1 changed symbol ==
+
+    spark: 3x4 map, u8, at 0x00000007-0x00000012
+      rows by load, in %
+      columns by speed, in rpm: 1 of 4 breakpoints moved
+        [2] 3000 -> 3200
+      1 of 12 cells changed (marked *), in deg
+      before  [1]=2000  [2]=*3000  [3]=4000
+      [0]=20        12         14        16
+      [1]=40        10        *12        14
+      [2]=60         8         10        12
+       after  [1]=2000  [2]=*3200  [3]=4000
+      [0]=20        12         14        16
+      [1]=40        10      *13.5        14
+      [2]=60         8         10        12
+
+    == cy@example.com: 2 changed symbols ==
+
+    fuel: 3x4 map, u8, at 0x00000013-0x0000001e
+      rows by load, in %
+      columns by speed, in rpm: 1 of 4 breakpoints moved
+        [2] 3000 -> 3200
+      0 of 12 cells changed
+
+    boost_limit: curve, u8, at 0x0000001f-0x00000022
+      points by speed, in rpm: 1 of 4 breakpoints moved
+        [2] 3000 -> 3200
+      0 of 4 points changed
+
+    """
+  before = `*4>H4H\PTX\LPTXHLPTabcdefghijklKPZd012`
+  after = `*4@H4H\PTX\LPWXHLPTabcdefghijklKPZd012`
+  with_tool(() => { expect report_of(before, after, symbols) == expected })
+}
+
+test "a map may have one axis twice, or only one" with scenarios {
+  symbols = """
+    name,address,type,order,factor,offset,units,axes,owner,row_axis,column_axis
+    gear,0x0,u8,,,-48,,6,ann@example.com,,
+    shift_time,0x6,u8,,10,,ms,6x6,ann@example.com,gear,gear
+    clutch,0x2a,u8,,,,,1x6,bo@example.com,,gear
+    """
+  expected = """
+    Calibration changes
+      before  old.bin  48 bytes
+      after   new.bin  48 bytes
+    3 symbols and 0 unmapped regions changed.
+
+    == ann@example.com: 2 changed symbols ==
+
+    gear: curve, u8, at 0x00000000-0x00000005
+      axis of 2 symbols
+      1 of 6 points changed
+      point  before  after
+        [5]       6      7
+
+    shift_time: 6x6 map, u8, at 0x00000006-0x00000029
+      rows by gear: 1 of 6 breakpoints moved
+        [5] 6 -> 7
+      columns by gear: 1 of 6 breakpoints moved
+        [5] 6 -> 7
+      2 of 36 cells changed (marked *), in ms
+      before  [0]=1  [1]=2  ..  [4]=5  [5]=*6
+       [0]=1   *500    500  ..    500     500
+       [1]=2    500    500  ..    500     500
+          ..
+       [4]=5    500    500  ..    500     500
+      [5]=*6    500    500  ..    500    *500
+       after  [0]=1  [1]=2  ..  [4]=5  [5]=*7
+       [0]=1   *510    500  ..    500     500
+       [1]=2    500    500  ..    500     500
+          ..
+       [4]=5    500    500  ..    500     500
+      [5]=*7    500    500  ..    500    *520
+
+    == bo@example.com: 1 changed symbol ==
+
+    clutch: 1x6 map, u8, at 0x0000002a-0x0000002f
+      columns by gear: 1 of 6 breakpoints moved
+        [5] 6 -> 7
+      1 of 6 cells changed (marked *)
+      before  [0]=1  [1]=2
+         [0]    *97     97
+       after  [0]=1  [1]=2
+         [0]    *98     97
+
+    """
+  before = `123456222222222222222222222222222222222222aaaaaa`
+  after = `123457322222222222222222222222222222222224baaaaa`
+  with_tool(() => { expect report_of(before, after, symbols) == expected })
+}
+
+test "an axis with a mistyped breakpoint is out of order, and one that falls isn't" with scenarios {
+  symbols = """
+    name,address,type,order,factor,offset,units,axes,owner,row_axis
+    speed,0x0,u8,,100,-3200,rpm,4,ann@example.com,
+    sensor,0x4,u8,,-1,100,,3,ann@example.com,
+    flow,0x7,f16,big,,,g/s,2,ann@example.com,
+    limit,0xb,u8,,,,,4,bo@example.com,speed
+    temperature,0xf,u8,,,,,3,bo@example.com,sensor
+    gain,0x12,u8,,,,,2,bo@example.com,flow
+    """
+  expected = """
+    Calibration changes
+      before  old.bin  20 bytes
+      after   new.bin  20 bytes
+    6 symbols and 0 unmapped regions changed.
+
+    == ann@example.com: 3 changed symbols ==
+
+    speed: curve, u8, at 0x00000000-0x00000003
+      axis of 1 symbol, out of order in the after image
+      1 of 4 points changed, in rpm
+      point  before  after
+        [2]    3000   4500
+
+    sensor: curve, u8, at 0x00000004-0x00000006
+      axis of 1 symbol
+      1 of 3 points changed
+      point  before  after
+        [1]      10     20
+
+    flow: curve, f16 big-endian, at 0x00000007-0x0000000a
+      axis of 1 symbol, out of order in the after image
+      1 of 2 points changed, in g/s
+      point  before        after
+        [1]   2.063  NaN(0x7e20)
+
+    == bo@example.com: 3 changed symbols ==
+
+    limit: curve, u8, at 0x0000000b-0x0000000e
+      points by speed, in rpm: 1 of 4 breakpoints moved
+        [2] 3000 -> 4500
+      0 of 4 points changed
+
+    temperature: curve, u8, at 0x0000000f-0x00000011
+      points by sensor: 1 of 3 breakpoints moved
+        [1] 10 -> 20
+      0 of 3 points changed
+
+    gain: curve, u8, at 0x00000012-0x00000013
+      points by flow, in g/s: 1 of 2 breakpoints moved
+        [1] 2.063 -> NaN(0x7e20)
+      0 of 2 points changed
+
+    """
+  before = `*4>HAZP< @ aaaabbbcc`
+  after = `*4MHAPP< ~ aaaabbbcc`
+  with_tool(() => { expect report_of(before, after, symbols) == expected })
+}
+
 test "an overlap is refused before the images are even read" with scenarios {
   with_tool(() => {
     write_file("symbols.csv", "{symbols_csv}\nstray,5,u8,,,,,,ann@example.com")
