@@ -12,16 +12,36 @@ That report includes:
     idle_speed: scalar, u16 big-endian, at 0x00000000-0x00000001
       800 -> 850 rpm
 
+    warmup_enrichment: curve, f16 little-endian, at 0x00000008-0x0000000f
+      points by coolant, in °C
+      1 of 4 points changed, in %
+      point  at  before  at  after
+        [1]   0     125   0  137.5
+
+    speed: curve, u16 big-endian, at 0x00000080-0x0000008f
+      axis of 2 symbols
+      1 of 8 points changed, in rpm
+      point  before  after
+        [4]    4000   4200
+
     spark_advance: 6x8 map, i16 big-endian, at 0x00000020-0x0000007f
+      rows by load, in %
+      columns by speed, in rpm: 1 of 8 breakpoints moved
+        [4] 4000 -> 4200
       2 of 48 cells changed (marked *), in deg
-      before   [3]    [4]   [5]   [6]
-         [1]  11.5   14.5  17.5  20.5
-         [2]     9    *12   *15    18
-         [3]   6.5    9.5  12.5  15.5
-       after   [3]    [4]   [5]   [6]
-         [1]  11.5   14.5  17.5  20.5
-         [2]     9  *13.5   *17    18
-         [3]   6.5    9.5  12.5  15.5
+      before  [3]=3000  [4]=*4000  [5]=5000  [6]=6000
+      [1]=20      11.5       14.5      17.5      20.5
+      [2]=40         9        *12       *15        18
+      [3]=60       6.5        9.5      12.5      15.5
+       after  [3]=3000  [4]=*4200  [5]=5000  [6]=6000
+      [1]=20      11.5       14.5      17.5      20.5
+      [2]=40         9      *13.5       *17        18
+      [3]=60       6.5        9.5      12.5      15.5
+
+    boost_limit: curve, u8, at 0x0000009a-0x000000a1
+      points by speed, in rpm: 1 of 8 breakpoints moved
+        [4] 4000 -> 4200
+      0 of 8 points changed
 
     == Unmapped: 2 changed bytes that no symbol describes ==
 
@@ -48,7 +68,7 @@ Images are raw bytes. If their first byte isn't at address 0, give its address, 
 | 3 | The report couldn't be written. Nothing was sent |
 
 ## The symbol table
-It's a CSV file in UTF-8, like example/symbols.csv. The header has to name each of these columns once, in any order, and others are ignored.
+It's a CSV file in UTF-8, like example/symbols.csv. The header has to name each of these columns once, in any order, but it may leave out `row_axis` and `column_axis`. Other columns are ignored.
 
 | Column | What it holds |
 |-|-|
@@ -60,6 +80,7 @@ It's a CSV file in UTF-8, like example/symbols.csv. The header has to name each 
 | units | Any text, or blank |
 | axes | Blank for a scalar, `8` for a curve of 8 points, or `6x8` for a map of 6 rows and 8 columns, stored a row at a time |
 | owner | One e-mail address, in ASCII |
+| row_axis, column_axis | Blank, or the exact name of the curve that has the breakpoints. A curve may have only a `row_axis`, and a scalar neither |
 
 An integer's physical value is exact. A finite float that isn't zero is shown like this:
 - Its exact physical value is the stored value, exactly, times the factor, plus the offset.
@@ -67,6 +88,13 @@ An integer's physical value is exact. A finite float that isn't zero is shown li
 - A number stands for a float if (number - offset) / factor is nearer to it than to any other float of the symbol's own type. One that's just halfway between two floats stands for neither, and one that would overflow to infinity stands for none.
 
 So 0.1 shows as 0.1 in either type, an f32 0.1 times 3 as 0.3, and an f16 264.25 as 264.3. Whole digits are never rounded away, so an f32 1e20 shows as 100000002004087734272.
+
+## Axes
+A curve that's named as an axis can be anywhere in the table, and symbols may share it. Its points are the breakpoints, in its own type, order, scaling and units. The table is refused if an axis is missing, isn't a curve, names an axis itself, or hasn't exactly as many points as the rows, columns or points that it labels.
+
+A breakpoint has moved if one of its bytes changed. Every curve and map that uses it then counts as changed, so it's reported and its owner is mailed, even if none of its own bytes changed. The axis is reported once, under its own owner.
+
+Each value is shown with the breakpoints of its own image, and `*` marks one that moved. An axis's own entry says how many symbols use it. It adds `out of order in the after image` if that image's breakpoints step up somewhere and down somewhere else, or any is a NaN. Equal neighbors, including 0 and -0, make no step.
 
 ## What's proved
 These hold for all images and symbols, in any run that doesn't crash or run out of memory.
