@@ -100,14 +100,19 @@ Each value is shown with the breakpoints of its own image, and `*` marks one tha
 These hold for all images and symbols, in any run that doesn't crash or run out of memory.
 
 The comparison, from the symbols and images as they were read:
-- It lists a symbol if and only if one of its bytes changed, and lists it once. The same goes for each point or cell.
+- It lists a symbol if and only if a byte changed in it or in an axis that it names, and lists it once. So when a breakpoint moves, the axis and all of its users are listed.
+- It lists a point, a cell or a breakpoint if and only if one of its own bytes changed, and lists it once.
 - Each stored value is decoded from all of its own bytes, in its declared type and byte order. A float is the one with exactly those bits, and an f32 is a NaN only if IEEE 754 says so. Scaling it and writing it as a number are only tested.
 - Decoding any element and encoding it again gives the same bytes, even for a NaN.
 - The unmapped regions hold exactly the changed bytes that are outside every symbol, and no byte is in two.
 - Symbols are refused as overlapping if and only if two share a byte, and a comparison can't be given any that do.
+- Symbols that don't overlap are refused if and only if an axis breaks a rule under Axes, or is given for a scalar or as a curve's `column_axis`. The axis that's used is the one symbol with that name.
+- An axis's count of users has each symbol that names it once.
+- An axis counts as out of order if and only if the after image has a NaN in it, or both a step up and a step down. Telling a NaN, and which of two values is lower, are only tested.
 
 The report, up to the text that's handed over to be written:
-- It has one entry for each changed symbol, which starts with its name, in its owner's section. A scalar's entry ends with its value before and its value after. The tables in a curve's or a map's entry are only tested.
+- It has one entry for each changed symbol, which starts with its name, in its owner's section. A scalar's entry ends with its value before and its value after. The rest of a curve's or a map's entry is only tested, apart from the next rule.
+- A breakpoint's text in a table is the axis's value in the image that's asked for, with `*` just if it moved. A changed point's row has each of its values after its own breakpoint from the same image. Lining those rows up, and which label goes where in a grid, are only tested.
 - Two addresses count as one owner if and only if they differ in nothing but case.
 - It lists each unmapped region once, by address and size, with all of its bytes in both images.
 - Its summary says that the images are identical if and only if no byte changed.
@@ -124,11 +129,12 @@ The mails, up to the call of the mail library:
 - Reading the options, the images and the CSV, including that Intel HEX and S-records are refused.
 - Writing the report, including that a failure never leaves part of one in the file.
 - Scaling to physical values and writing them as numbers, including that different values are never shown alike, and that a float's number gives the stored value when it's entered again. Every f16, and drawn floats of both types with drawn factors and offsets, are compared with a slow model of the rule above.
-- The tables of a curve's points and a map's cells, the rest of an entry's heading, and the counts in the summary.
+- The tables of a curve's points and a map's cells, including that a cell is shown with its own row's and column's breakpoints from its own image.
+- An entry's lines about axes, the rest of its heading, and the counts in the summary.
 - A mail's subject and its HTML copy, the wording of each owner's line on standard error, that an accepted mail does count as mailed, and recognizing `SMTP=log`.
 - Talking to the relay. test/mail.py and test/login.py use real SMTP servers on the same machine, with refusals, a 10 MB limit, TLS and a login.
 
-test/large.py runs two 16 MiB images with 50,000 symbols. It checks every changed value and unmapped byte against Python's decoding, and all twenty owners' mails as they arrive.
+test/large.py runs two 16 MiB images with 50,000 symbols. It checks every changed value and unmapped byte against Python's decoding, and all twenty owners' mails as they arrive. test/axes.py runs 50,000 symbols that share 2,000 axes, and compares every entry with a model in Python.
 
 ## What's checked at run time
 The limits on an address, an axis and an exponent are checked as they're read. Some indexes and sums, mostly in the layout, are checked as they're used, and a bug there would stop the program with exit code 101.

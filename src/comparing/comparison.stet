@@ -56,6 +56,21 @@ pub fn compare(take symbol_table: SymbolTable, take images: Images) -> Compariso
     }
   }
 
+  // Whoever uses a breakpoint that moved is reported, and so is the axis itself.
+  claim if succeeds {
+    every user in symbols {
+      every axis in symbols {
+        every address: Int {
+          if user.names_axis(axis.name)
+              and axis.covers(address)
+              and result.images.differ_at(address) {
+            result.changed.has(user) and result.changed.has(axis)
+          }
+        }
+      }
+    }
+  }
+
   // The unmapped regions hold exactly the changed bytes that are outside every symbol.
   claim if succeeds {
     every address: Int {
@@ -88,6 +103,12 @@ pub fn compare(take symbol_table: SymbolTable, take images: Images) -> Compariso
 }
 
 fn has_changed(symbol_table: SymbolTable, images: Images, symbol: Symbol) -> Bool {
+  claim result
+    == (images.differ_in(symbol.span())
+      or symbol_table.symbols.any(
+        axis => symbol.names_axis(axis.name) and images.differ_in(axis.span())
+      ))
+
   images.differ_in(symbol.span())
     or Direction.all.any(
       direction => symbol_table.axis(symbol, direction) is some(axis)
@@ -169,8 +190,28 @@ pub fn Comparison.changed_elements(self, symbol: Symbol) -> List<Int> {
 // Whether a curve's points in the after image step both up and down, or any is a NaN. Stored values
 // will do, since scaling either keeps every step's direction or reverses every one.
 pub fn Comparison.is_out_of_order(self, curve: Symbol) -> Bool {
+  require @images.has(:after, curve.span())
+  spec size = curve.shape.element_count()
+  claim result
+    == ((any at in 0..size { @value(:after, curve, at).is_nan() })
+      or ((any at in 1..size {
+        @value(:after, curve, at - 1).is_below(@value(:after, curve, at))
+      })
+        and any at in 1..size {
+          @value(:after, curve, at).is_below(@value(:after, curve, at - 1))
+        }))
+
   var steps_up = false, steps_down = false
   for index in 0..curve.shape.element_count() {
+    invariant not any at in 0..index { @value(:after, curve, at).is_nan() }
+    invariant steps_up == any at in 1..index {
+      @value(:after, curve, at - 1).is_below(@value(:after, curve, at))
+    }
+
+    invariant steps_down == any at in 1..index {
+      @value(:after, curve, at).is_below(@value(:after, curve, at - 1))
+    }
+
     point = @value(:after, curve, index)
     if point.is_nan() { return true }
     if index == 0 { continue }

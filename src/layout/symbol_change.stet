@@ -71,6 +71,15 @@ fn curve_change(comparison: Comparison, symbol: Symbol) -> Text {
 }
 
 fn point_row(comparison: Comparison, symbol: Symbol, index: Int) -> List<Text> {
+  // Each value follows the point's own breakpoint, from the same image.
+  claim if comparison.symbol_table.axis(symbol, :row) is some(curve) {
+    result is [_, first_at, first, second_at, second]
+      and first_at == breakpoint_text(comparison, :before, curve, index)
+      and first == symbol.scaling.physical_text(comparison.value(:before, symbol, index))
+      and second_at == breakpoint_text(comparison, :after, curve, index)
+      and second == symbol.scaling.physical_text(comparison.value(:after, symbol, index))
+  }
+
   before = value_text(comparison, :before, symbol, index)
   after = value_text(comparison, :after, symbol, index)
   axis = comparison.symbol_table.axis(symbol, :row) else return ["[{index}]", before, after]
@@ -108,6 +117,17 @@ fn grid_label(
 }
 
 fn breakpoint_text(comparison: Comparison, side: Side, axis: Symbol, index: Int) -> Text {
+  // It's that image's value in the axis's own scaling, and is marked just if one of its bytes
+  // changed.
+  spec start = axis.address + index * axis.encoding.element.size
+  spec has_moved = any address in start..start + axis.encoding.element.size {
+    comparison.images.differ_at(address)
+  }
+
+  claim result
+    == (if has_moved { "*" } else { "" })
+      + axis.scaling.physical_text(comparison.value(side, axis, index))
+
   mark = if comparison.images.differ_in(axis.element_span(index)) { "*" } else { "" }
   "{mark}{value_text(comparison, side, axis, index)}"
 }

@@ -29,8 +29,22 @@ pub BadAxis is Shown {
   }
 }
 
+// Whether `axis` may give the symbol its breakpoints in this direction.
+pub spec fn can_label(axis: Symbol, symbol: Symbol, direction: Direction) -> Bool {
+  axis.row_axis is none
+    and axis.column_axis is none
+    and axis.shape is :curve(points)
+    and match symbol.shape {
+      :scalar => false
+      :curve(labeled) => direction is :row and points == labeled
+      :map(rows, columns) => points == if direction is :row { rows } else { columns }
+    }
+}
+
 // `named` is the symbol that has the axis's name, if there is one.
 internal fn axis_fault(symbol: Symbol, direction: Direction, named: read Symbol?) -> AxisFault? {
+  claim (result is none) == (named is some(found) and can_label(found, symbol, direction))
+
   if symbol.shape is :scalar { return :for_scalar }
   needed = axis_size(symbol.shape, direction) else return :for_columns_of_curve
   axis = named else return :missing

@@ -44,6 +44,8 @@ pub data Symbol {
 }
 
 pub fn Symbol.axis_name(self, direction: Direction) -> Str? {
+  claim result == if direction is :row { @row_axis } else { @column_axis }
+
   match direction {
     :row => @row_axis
     :column => @column_axis

@@ -45,7 +45,9 @@ test "agrees with counting the symbols on each byte" (
     for at in address..address + element.size * points { counts[at] += 1 }
   }
 
-  symbols = entries.map(((address, element, points)) => symbol_at(address, element, :curve(points)))
+  var symbols =
+    entries.map(((address, element, points)) => symbol_at(address, element, :curve(points)))
+  for at in 0..symbols.size { symbols[at].name = "s{at}" }
   if counts.any(count => count > 1) {
     expect SymbolTable.of(symbols) fails Overlap { .. }
   } else {

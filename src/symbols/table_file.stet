@@ -9,7 +9,7 @@ import decoding/scaling { Scaling }
 import decoding/span
 import ./axis { BadAxis }
 import ./symbol { AxisSize, Shape, Symbol }
-import ./symbol_table { Overlap, SymbolTable }
+import ./symbol_table { Overlap, SymbolTable, have_different_names }
 
 pub table Column | expected: Str {
   name           | "a name with no control characters"
@@ -58,6 +58,8 @@ pub fn parse(text: Str) -> SymbolTable fails TableError | csv.ParseError | Overl
 
   var symbols = List<Symbol>(), names = Set<Text>()
   while reader.next() {
+    invariant have_different_names(symbols) and every symbol in symbols { names.has(symbol.name) }
+
     // Spreadsheets write these.
     if reader.row.all(text_in_cell => text_in_cell.is_blank()) { continue }
 
