@@ -10,7 +10,7 @@ None.
 4. A changed byte outside every symbol always appears as unmapped in the report, and every mail either lists them all or says how many there are.
 5. A table whose entries overlap is refused before anything is compared.
 6. A change never looks like no change: two different stored values are never shown alike.
-7. Each owner is mailed once, with all of their changed symbols and nobody else's, or else I'm told that they weren't.
+7. Each owner is mailed once, with all of their changed symbols and nobody else's, or else I'm told that they weren't. Their entries may show the breakpoints of somebody else's axis.
 8. A finite float's number, entered again through the same factor and offset, gives the value that's stored.
 9. However much code was rebuilt, a mail carries at most 1,000 unmapped bytes of each image.
 10. When a breakpoint moves, every curve and map that uses it is reported once, and its owner is mailed or I'm told that they weren't.
