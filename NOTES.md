@@ -1,7 +1,7 @@
 # Notes
 
 ## Open questions about the spec
-None.
+- **May `decimals` show two different stored values alike?** With 2 places, a change from 1.001 to 1.004 would read `1.00 -> 1.00`, which breaks rule 6. So rule 6 wins: just the values that would look alike get more places, as in `1.001 -> 1.004`, and their points don't line up with the rest of a grid. That includes two different cells of one grid, even if neither changed. If rule 6 need only cover one element's before and after, those could stay rounded.
 
 ## Rules that must always hold
 1. A symbol has changed if one of its own bytes did, or a breakpoint of one of its axes moved. A changed symbol is reported once, however much changed, and an unchanged one isn't reported.
@@ -15,6 +15,9 @@ None.
 9. However much code was rebuilt, a mail carries at most 1,000 unmapped bytes of each image.
 10. When a breakpoint moves, every curve and map that uses it is reported once, and its owner is mailed or I'm told that they weren't.
 11. A value is always shown with its own row's and column's breakpoints, from the same image as the value.
+12. A number is rounded once, from the exact physical value, even for a 64-bit integer.
+13. `decimals` never changes which symbols are reported, who's mailed, or what the excerpts hold.
+14. A table with no `decimals` shows every integer's physical value exactly.
 
 ## Other rules
 - Of the bytes that no symbol describes, only the changed ones are unmapped.
@@ -29,6 +32,9 @@ None.
 - If several axes are wrong, the refusal names the first by its symbol's address, rows before columns. An overlap is named before any of them.
 - An axis may rise or fall. It's only said to be out of order in its own entry, so nothing is said of one that didn't change. It makes no difference to the exit code.
 - A curve lists only its changed points. A grid shows the rows and columns that have a change and their neighbors, in blocks of eight columns. A gap inside a block is marked `..`, and elsewhere only the numbers show it. A moved breakpoint doesn't add a point, a row or a column.
+- For rule 6, a symbol's rounded values are compared with the others that its entry shows, from both images. An axis's are compared with all of its breakpoints, shown or not, so that a breakpoint reads the same in every entry. Values in different reports aren't compared.
+- An axis is out of order by its exact values, whatever its `decimals`.
+- A `decimals` cell may have leading zeros, as in `02`, but no sign.
 - Owners' addresses that differ only in case are one owner. Owners come in the order of their first changed symbol's address.
 - An excerpt has all the bytes of the owner's changed symbols, however large they are, and even if only their axis moved. It has an axis's bytes only for the axis's owner. Only unmapped bytes count toward the 1,000.
 - Each mail is tried once. One that's refused doesn't stop the others, but a relay that's down or refuses the login does. Running the command again mails every owner again.
