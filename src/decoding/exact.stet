@@ -84,19 +84,29 @@ pub fn Exact.leading_zero_places(self) -> Size {
   max(@places - @digits.magnitude.decimal().size, 0)
 }
 
+// Rounds to this many places, and writes them all, even zeros at the end.
+pub fn Exact.fixed_text(self, places: Size) -> Text {
+  number = @rounded(places)
+  with_point(shifted(number.digits, places - number.places), places)
+}
+
 // It has no exponent, and no zeros at the end of a fraction.
 pub Exact is Shown {
   fn text(self) -> Text {
-    digits = @digits.magnitude.decimal().pad_start(@places + 1, '0')
-    point = digits.size - @places
-    var end = digits.size
-    while end > point and digits[end - 1] == '0' { end -= 1 }
-
-    sign = if @digits.negative { "-" } else { "" }
-    if end == point {
-      "{sign}{digits[..point]}"
-    } else {
-      "{sign}{digits[..point]}.{digits[point..end]}"
+    var text = with_point(@digits, @places)
+    if @places > 0 {
+      while text.ends_with("0") { _ = text.pop() }
+      if text.ends_with(".") { _ = text.pop() }
     }
+
+    text
   }
+}
+
+// Writes `digits / 10^places`, with every one of those places.
+fn with_point(digits: Integer, places: Size) -> Text {
+  padded = digits.magnitude.decimal().pad_start(places + 1, '0')
+  point = padded.size - places
+  sign = if digits.negative { "-" } else { "" }
+  if places == 0 { "{sign}{padded}" } else { "{sign}{padded[..point]}.{padded[point..]}" }
 }

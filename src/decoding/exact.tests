@@ -34,3 +34,20 @@ test "products and sums agree with fixed-point arithmetic" (a: i16, b: i16, c: i
   expected = Micro.units(Int(a) * b + Int(c) * 10_000)
   expect "{answer}" == expected.text().without_trailing_zeros()
 }
+
+fn fixed(text: Str, places: Size) -> Text { exact(text).fixed_text(places) }
+
+test fixed {
+  "40.33355712890625", 3 => "40.334"
+  "1.005", 2             => "1.01"
+  "-1.005", 2            => "-1.01"
+  "1.00499", 2           => "1.00"
+  "9.996", 2             => "10.00"
+  "14", 2                => "14.00"
+  "1e2", 0               => "100"
+  "-0.5", 0              => "-1"
+  "-0.4", 0              => "0"
+  "-0.004", 2            => "0.00"
+  "-0.004", 15           => "-0.004000000000000"
+  "-1e-400", 15          => "0.000000000000000"
+}

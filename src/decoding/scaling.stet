@@ -25,6 +25,15 @@ pub fn Scaling.physical_text(self, raw: Raw) -> Text {
   }
 }
 
+// Rounds an integer's physical value to this many places. A float's text is short enough as it is.
+pub fn Scaling.fixed_text(self, raw: Raw, places: Size) -> Text {
+  match raw {
+    :unsigned(n) => @scaled(Exact.of_int(n)).fixed_text(places)
+    :signed(n) => @scaled(Exact.of_int(n)).fixed_text(places)
+    :half(_) | :single(_) | :single_nan(_) => @physical_text(raw)
+  }
+}
+
 fn Scaling.scaled(self, raw: Exact) -> Exact { raw.times(@factor).plus(@offset) }
 
 const negative_zero_bits: u32 = 0x8000_0000

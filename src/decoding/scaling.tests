@@ -1,5 +1,5 @@
 import half { F16 }
-import ./float_model { Scientific }
+import ./number_model { Scientific }
 import ./element { Encoding }
 
 fn scaling(factor: Str, offset: Str) -> Scaling {
@@ -96,7 +96,7 @@ test "the text of a 32-bit float reads back as that float" (sign_and_fraction: u
 
 fn expect_as_in_model(raw: Raw, factor: Scientific, offset: Scientific) {
   if factor.digits == 0 { return }
-  expected = float_model.physical_text(raw, factor, offset) else return
+  expected = number_model.physical_text(raw, factor, offset) else return
   expect shown(raw, factor.text(), offset.text()) == expected
 }
 
@@ -127,5 +127,35 @@ test "any float is shown by the rule, whatever its factor and offset" (
     for fraction in [bits & 0x807f_ffff, 0, 0x7f_ffff] {
       expect_as_in_model(:single(F32.from_bits(fraction | (u32(exponent) << 23))), factor, offset)
     }
+  }
+}
+
+fn fixed(raw: Raw, factor: Str, offset: Str, places: Size) -> Text {
+  scaling(factor, offset).fixed_text(raw, places)
+}
+
+// In the first two, rounding the product before adding the offset would give 0.00 and 0.02.
+test fixed {
+  :unsigned(1), "0.004", "0.004", 2                 => "0.01"
+  :signed(-1), "-0.005", "0.005", 2                 => "0.01"
+  :unsigned(0xffff_ffff_ffff_ffff), "0.015", "0", 2 => "276701161105643274.23"
+  :signed(Int.min_value()), "0.1", "0.3", 0         => "-922337203685477581"
+  :single(0.125), "1", "0", 2                       => "0.125"
+  :half(F16.from_bits(0x3e00)), "2", "1", 2         => "4"
+  :single_nan(0xffff_ffff), "1", "0", 2             => "NaN(0xffffffff)"
+}
+
+test "any integer is rounded by the rule, whatever its factor and offset" (
+  unsigned: u64,
+  signed: Int,
+  factor: Scientific,
+  offset: Scientific,
+) {
+  if factor.digits == 0 { return }
+  for places in 0..=15 {
+    expect fixed(:unsigned(unsigned), factor.text(), offset.text(), places)
+      == number_model.fixed_text(unsigned, factor, offset, places)
+    expect fixed(:signed(signed), factor.text(), offset.text(), places)
+      == number_model.fixed_text(signed, factor, offset, places)
   }
 }

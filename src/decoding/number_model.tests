@@ -1,5 +1,5 @@
-// README.md's rule for showing a float, word for word, in slow arithmetic on fractions. It shares
-// no code with the program.
+// README.md's rules for showing a float and for rounding an integer, word for word, in slow
+// arithmetic on fractions. It shares no code with the program.
 import big { Integer }
 import half { F16 }
 import ./element { Raw }
@@ -24,13 +24,25 @@ pub fn physical_text(raw: Raw, factor: Scientific, offset: Scientific) -> Text? 
     units = exact.div(unit).rounded()
     entered = Fraction { top: units, bottom: unit.bottom }.sub(plus).div(times)
     if neighbors.all(other => entered.sub(stored).is_smaller_than(entered.sub(other))) {
-      var digits = units.abs().decimal().pad_start(places + 1, '0')
-      if places > 0 { digits.insert(digits.size - places, ".") }
-      return if units.negative { "-{digits}" } else { digits }
+      return units_text(units, places)
     }
 
     places += 1
   }
+}
+
+// The rule for an integer that has `decimals`.
+pub fn fixed_text(stored: i128, factor: Scientific, offset: Scientific, places: Size) -> Text {
+  exact = Fraction { top: Integer.from_i128(stored), bottom: Integer.from_int(1) }.mul(
+    scaled(factor.digits, 10, factor.exponent)
+  ).add(scaled(offset.digits, 10, offset.exponent))
+  units_text(exact.div(scaled(1, 10, -places)).rounded(), places)
+}
+
+fn units_text(units: Integer, places: Int) -> Text {
+  var digits = units.abs().decimal().pad_start(places + 1, '0')
+  if places > 0 { digits.insert(digits.size - places, ".") }
+  if units.sign() < 0 { "-{digits}" } else { digits }
 }
 
 fn with_neighbors(raw: Raw) -> (Fraction, [Fraction; 2])? {
