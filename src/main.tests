@@ -321,6 +321,18 @@ test "a wrong axis is refused before the images are even read" with scenarios {
   })
 }
 
+test "a wrong decimals is refused by its line and column" with scenarios {
+  start = "name,address,type,order,factor,offset,units,axes,owner,decimals\nidle,0x0,u8,,,,rpm,,ann@example.com,"
+  should = "decimals should be nothing, or a whole number from 0 to 15"
+  with_tool(() => {
+    write_file("symbols.csv", "{start}16\n")
+    expect run_command(compare_and_mail) == refused("symbols.csv: line 2: {should}, but is \"16\"")
+
+    write_file("symbols.csv", "{start}\ngain,0x1,f16,big,,,,,ann@example.com,2.0\n")
+    expect run_command(compare_only) == refused("symbols.csv: line 3: {should}, but is \"2.0\"")
+  })
+}
+
 test "inputs that don't go together are refused" with scenarios {
   with_tool(() => {
     expect run_command("{compare_only} --base 0x1") == refused(

@@ -31,6 +31,8 @@ pub table axis_size(shape: Shape, direction: Direction) -> AxisSize? {
   _                | _       => none
 }
 
+pub type Decimals = Int where 0 <= it <= 15
+
 pub data Symbol {
   name: Text,
   address: Address,
@@ -41,6 +43,7 @@ pub data Symbol {
   owner: smtp.Address,
   row_axis: Text? = none,  // An axis is the name of the curve that has the breakpoints.
   column_axis: Text? = none,
+  decimals: Decimals? = none,  // An integer's physical values are rounded to this many places.
 }
 
 pub fn Symbol.axis_name(self, direction: Direction) -> Str? {

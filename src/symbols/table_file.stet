@@ -8,7 +8,7 @@ import decoding/exact { Exact }
 import decoding/scaling { Scaling }
 import decoding/span
 import ./axis { BadAxis }
-import ./symbol { AxisSize, Shape, Symbol }
+import ./symbol { AxisSize, Decimals, Shape, Symbol }
 import ./symbol_table { Overlap, SymbolTable, have_different_names }
 
 pub table Column | expected: Str {
@@ -23,10 +23,11 @@ pub table Column | expected: Str {
   owner          | "one e-mail address"
   row_axis       | "nothing, or the name of a curve"
   column_axis    | "nothing, or the name of a curve"
+  decimals       | "nothing, or a whole number from 0 to 15"
 }
 
 // The header has to name all the others, or a misspelled `factor` would quietly mean 1.
-fn Column.is_optional(self) -> Bool { self is :row_axis | :column_axis }
+fn Column.is_optional(self) -> Bool { self is :row_axis | :column_axis | :decimals }
 
 pub type TableError =
   | missing_column(Column)
@@ -88,15 +89,23 @@ fn read_symbol(row: Row) -> Symbol {
   units = read_cell(row, :units, text => printable(text))
   shape = read_cell(row, :axes, text => parse_shape(text))
   owner = read_cell(row, :owner, text => smtp.Address.parse(text))
-  (row_axis, column_axis) = (read_axis(row, :row_axis), read_axis(row, :column_axis))
+  decimals = read_decimals(row)
+
+  // An axis's name can't be checked until the whole table has been read.
+  (row_axis, column_axis) = (optional_cell(row, :row_axis), optional_cell(row, :column_axis))
   encoding = Encoding { element, order }
-  Symbol { name, address, encoding, shape, scaling, units, owner, row_axis, column_axis }
+  Symbol { name, address, encoding, shape, scaling, units, owner, row_axis, column_axis, decimals }
 }
 
-// The name can't be checked until the whole table has been read.
-fn read_axis(row: Row, column: Column) -> Text? {
-  name = row.cells[try row.headings.find(column.name)].trim()
-  if name.is_empty() { none } else { name }
+fn read_decimals(row: Row) -> Decimals? {
+  if optional_cell(row, :decimals) is none { return none }
+  read_cell(row, :decimals, text => Decimals.of(try text.parse_digits(10)))
+}
+
+// Returns none if the cell is blank, or the header leaves its column out.
+fn optional_cell(row: Row, column: Column) -> Text? {
+  text = row.cells[try row.headings.find(column.name)].trim()
+  if text.is_empty() { none } else { text }
 }
 
 fn read_cell<T: Owned>(row: Row, column: Column, convert: fn(Str) -> T?) -> T {

@@ -68,6 +68,7 @@ test "a column that's used can't be there twice" (position: u8, column: Column) 
   expect parse(with_columns([
     (0, "row_axis", ""),
     (0, "column_axis", ""),
+    (0, "decimals", ""),
     (position, " {column.name.upper_ascii()}", "1"),
   ])) fails TableError.repeated_column(_)
 }
@@ -85,6 +86,38 @@ test "the header may have either axis's column without the other" {
     expect axis?.address == if other == direction { some(4) } else { none }
   }
 }
+
+fn decimals_of(element: Str, cell: Str) -> Decimals? {
+  parse(" Decimals,{header}{cell},a,0,{element},big,,,,,a@b.c").symbols[0].decimals
+}
+
+test "decimals is blank, or a number from 0 to 15" {
+  element = each("u8", "i64", "f16", "f32")
+  for places in 0..=15 { expect decimals_of(element, "{places}") == places }
+  expect decimals_of(element, " 02 ") == 2
+  expect decimals_of(element, "") is none and decimals_of(element, " ") is none
+}
+
+test "any other decimals is refused, even for a float" {
+  cell = each(
+    "16",
+    "-1",
+    "-0",
+    "+2",
+    "2.0",
+    "2.",
+    "1e1",
+    "0x2",
+    "1_0",
+    "1 0",
+    "two",
+    "٢",
+    "9".repeat(30),
+  )
+  expect decimals_of(each("u8", "f16", "f32"), cell) fails TableError.bad_cell(2, :decimals, _)
+}
+
+expect parse(header + spark_row).symbols[0].decimals is none
 
 fn refusal(rows: Str) -> Text {
   _ = parse(header + rows) catch e { return "{e}" }
