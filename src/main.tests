@@ -283,6 +283,222 @@ test "an axis with a mistyped breakpoint is out of order, and one that falls isn
   with_tool(() => { expect report_of(before, after, symbols) == expected })
 }
 
+test "each symbol is rounded to its own decimals, unless they're blank" with scenarios {
+  symbols = """
+    name,address,type,order,factor,offset,units,axes,owner,decimals
+    throttle,0x0,u16,big,0.00152587890625,,%,,ann@example.com,3
+    pedal,0x2,u16,big,0.00152587890625,,%,,ann@example.com,
+    advance,0x4,u8,,0.5,-20,deg,,ann@example.com,2
+    boost,0x5,u8,,2.5,,kPa,,bo@example.com,0
+    gear,0x6,u8,,,,,,bo@example.com,0
+    battery,0x7,u8,,0.1,,V,,bo@example.com,1
+    """
+  expected = """
+    Calibration changes
+      before  old.bin  8 bytes
+      after   new.bin  8 bytes
+    6 symbols and 0 unmapped regions changed.
+
+    == ann@example.com: 3 changed symbols ==
+
+    throttle: scalar, u16 big-endian, at 0x00000000-0x00000001
+      40.334 -> 40.762 %
+
+    pedal: scalar, u16 big-endian, at 0x00000002-0x00000003
+      40.33355712890625 -> 40.7623291015625 %
+
+    advance: scalar, u8, at 0x00000004
+      12.50 -> 14.00 deg
+
+    == bo@example.com: 3 changed symbols ==
+
+    boost: scalar, u8, at 0x00000005
+      163 -> 165 kPa
+
+    gear: scalar, u8, at 0x00000006
+      65 -> 66
+
+    battery: scalar, u8, at 0x00000007
+      12.0 -> 12.5 V
+
+    """
+  with_tool(() => {
+    expect report_of("gAgAAAAx", "hZhZDBB}", symbols) == expected
+  })
+}
+
+test "a tie goes away from zero, and a zero has no sign" with scenarios {
+  symbols = """
+    name,address,type,order,factor,offset,units,axes,owner,decimals
+    up,0x0,u8,,0.015,,,,ann@example.com,2
+    down,0x1,i8,,-0.015,,,,ann@example.com,2
+    trim,0x2,u8,,0.125,-8.129,,,ann@example.com,2
+    carry,0x3,u8,,0.147,,,,ann@example.com,2
+    whole,0x4,u8,,,-65.5,,,ann@example.com,0
+    """
+  expected = """
+    Calibration changes
+      before  old.bin  5 bytes
+      after   new.bin  5 bytes
+    5 symbols and 0 unmapped regions changed.
+
+    == ann@example.com: 5 changed symbols ==
+
+    up: scalar, u8, at 0x00000000
+      1.01 -> 1.04
+
+    down: scalar, i8, at 0x00000001
+      -1.01 -> -1.04
+
+    trim: scalar, u8, at 0x00000002
+      0.00 -> -0.13
+
+    carry: scalar, u8, at 0x00000003
+      10.00 -> 10.14
+
+    whole: scalar, u8, at 0x00000004
+      -1 -> 1
+
+    """
+  with_tool(() => { expect report_of("CCADA", "EE@EB", symbols) == expected })
+}
+
+test "a wide integer is rounded from its exact value" with scenarios {
+  symbols = """
+    name,address,type,order,factor,offset,units,axes,owner,decimals
+    odometer,0x0,u64,big,0.015,,km,,ann@example.com,2
+    fine,0x8,i32,little,9.31322574615478515625e-10,-1,,,ann@example.com,15
+    """
+  expected = """
+    Calibration changes
+      before  old.bin  12 bytes
+      after   new.bin  12 bytes
+    2 symbols and 0 unmapped regions changed.
+
+    == ann@example.com: 2 changed symbols ==
+
+    odometer: scalar, u64 big-endian, at 0x00000000-0x00000007
+      132382516293680311.22 -> 132382516293680311.23 km
+
+    fine: scalar, i32 little-endian, at 0x00000008-0x0000000b
+      0.066605151630938 -> 0.082230151630938
+
+    """
+  with_tool(() => {
+    expect report_of("zzzzzzzaABCD", "zzzzzzzbABCE", symbols) == expected
+  })
+}
+
+test "a grid's cells go by the map's decimals, and its labels by their axes'" with scenarios {
+  symbols = """
+    name,address,type,order,factor,offset,units,axes,owner,row_axis,column_axis,decimals
+    load,0x0,u8,,0.390625,,%,3,ann@example.com,,,1
+    speed,0x3,u8,,40.25,,rpm,3,ann@example.com,,,
+    spark,0x6,u8,,0.0234375,,deg,3x3,bo@example.com,load,speed,2
+    """
+  expected = """
+    Calibration changes
+      before  old.bin  15 bytes
+      after   new.bin  15 bytes
+    2 symbols and 0 unmapped regions changed.
+
+    == ann@example.com: 1 changed symbol ==
+
+    load: curve, u8, at 0x00000000-0x00000002
+      axis of 1 symbol
+      1 of 3 points changed, in %
+      point  before  after
+        [1]    25.0   25.4
+
+    == bo@example.com: 1 changed symbol ==
+
+    spark: 3x3 map, u8, at 0x00000006-0x0000000e
+      rows by load, in %: 1 of 3 breakpoints moved
+        [1] 25.0 -> 25.4
+      columns by speed, in rpm
+      1 of 9 cells changed (marked *), in deg
+         before  [0]=2012.5  [1]=3018.75  [2]=4025
+       [0]=18.8        1.50         1.52      1.55
+      [1]=*25.0        1.88        *1.90      1.92
+       [2]=31.3        2.25         2.27      2.30
+          after  [0]=2012.5  [1]=3018.75  [2]=4025
+       [0]=18.8        1.50         1.52      1.55
+      [1]=*25.4        1.88        *2.06      1.92
+       [2]=31.3        2.25         2.27      2.30
+
+    """
+  with_tool(() => {
+    expect report_of("0@P2Kd@ABPQR`ab", "0AP2Kd@ABPXR`ab", symbols) == expected
+  })
+}
+
+test "a curve's breakpoints go by their axis's decimals" with scenarios {
+  symbols = """
+    name,address,type,order,factor,offset,units,axes,owner,row_axis,decimals
+    coolant,0x0,u8,,1.75,-120,C,4,ann@example.com,,0
+    enrich,0x4,u8,,0.0078125,,,4,bo@example.com,coolant,
+    idle,0x8,u8,,12.5,,rpm,4,bo@example.com,coolant,1
+    """
+  expected = """
+    Calibration changes
+      before  old.bin  12 bytes
+      after   new.bin  12 bytes
+    3 symbols and 0 unmapped regions changed.
+
+    == ann@example.com: 1 changed symbol ==
+
+    coolant: curve, u8, at 0x00000000-0x00000003
+      axis of 2 symbols
+      1 of 4 points changed, in C
+      point  before  after
+        [1]      -8     -5
+
+    == bo@example.com: 2 changed symbols ==
+
+    enrich: curve, u8, at 0x00000004-0x00000007
+      points by coolant, in C: 1 of 4 breakpoints moved
+        [1] -8 -> -5
+      1 of 4 points changed
+      point   at    before   at  after
+        [1]  *-8  0.859375  *-5  0.875
+
+    idle: curve, u8, at 0x00000008-0x0000000b
+      points by coolant, in C: 1 of 4 breakpoints moved
+        [1] -8 -> -5
+      1 of 4 points changed, in rpm
+      point  at  before  at  after
+        [3]  48   900.0  48  850.0
+
+    """
+  with_tool(() => {
+    expect report_of("0@P`xndZ`XPH", "0BP`xpdZ`XPD", symbols) == expected
+  })
+}
+
+test "a float's decimals make no difference" with scenarios {
+  symbols = """
+    name,address,type,order,factor,offset,units,axes,owner,decimals
+    gain,0x0,f32,big,,,,,ann@example.com,2
+    limit,0x4,f16,big,,,A,,ann@example.com,3
+    """
+  expected = """
+    Calibration changes
+      before  old.bin  6 bytes
+      after   new.bin  6 bytes
+    2 symbols and 0 unmapped regions changed.
+
+    == ann@example.com: 2 changed symbols ==
+
+    gain: scalar, f32 big-endian, at 0x00000000-0x00000003
+      12.141422 -> 12.511765
+
+    limit: scalar, f16 big-endian, at 0x00000004-0x00000005
+      2.625 -> 3.125 A
+
+    """
+  with_tool(() => { expect report_of("ABCDA@", "AH00B@", symbols) == expected })
+}
+
 test "an overlap is refused before the images are even read" with scenarios {
   with_tool(() => {
     write_file("symbols.csv", "{symbols_csv}\nstray,5,u8,,,,,,ann@example.com")

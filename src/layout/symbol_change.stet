@@ -11,8 +11,8 @@ internal fn explain(comparison: Comparison, symbol: Symbol) -> Text {
 
   // A scalar goes from its value in the first image to its value in the second.
   claim if symbol.shape is :scalar {
-    before = symbol.scaling.physical_text(comparison.value(:before, symbol, 0))
-    after = symbol.scaling.physical_text(comparison.value(:after, symbol, 0))
+    before = symbol.value_text(comparison.value(:before, symbol, 0))
+    after = symbol.value_text(comparison.value(:after, symbol, 0))
     units = if symbol.units.is_empty() { "" } else { " {symbol.units}" }
     result.ends_with("\n  {before} -> {after}{units}\n")
   }
@@ -44,7 +44,7 @@ fn encoding_text(encoding: Encoding) -> Text {
 }
 
 fn value_text(comparison: Comparison, side: Side, symbol: Symbol, index: Int) -> Text {
-  symbol.scaling.physical_text(comparison.value(side, symbol, index))
+  symbol.value_text(comparison.value(side, symbol, index))
 }
 
 fn scalar_change(comparison: Comparison, symbol: Symbol) -> Text {
@@ -75,9 +75,9 @@ fn point_row(comparison: Comparison, symbol: Symbol, index: Int) -> List<Text> {
   claim if comparison.symbol_table.axis(symbol, :row) is some(curve) {
     result is [_, first_at, first, second_at, second]
       and first_at == breakpoint_text(comparison, :before, curve, index)
-      and first == symbol.scaling.physical_text(comparison.value(:before, symbol, index))
+      and first == symbol.value_text(comparison.value(:before, symbol, index))
       and second_at == breakpoint_text(comparison, :after, curve, index)
-      and second == symbol.scaling.physical_text(comparison.value(:after, symbol, index))
+      and second == symbol.value_text(comparison.value(:after, symbol, index))
   }
 
   before = value_text(comparison, :before, symbol, index)
@@ -125,8 +125,7 @@ fn breakpoint_text(comparison: Comparison, side: Side, axis: Symbol, index: Int)
   }
 
   claim result
-    == (if has_moved { "*" } else { "" })
-      + axis.scaling.physical_text(comparison.value(side, axis, index))
+    == (if has_moved { "*" } else { "" }) + axis.value_text(comparison.value(side, axis, index))
 
   mark = if comparison.images.differ_in(axis.element_span(index)) { "*" } else { "" }
   "{mark}{value_text(comparison, side, axis, index)}"
