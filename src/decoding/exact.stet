@@ -84,6 +84,11 @@ pub fn Exact.leading_zero_places(self) -> Size {
   max(@places - @digits.magnitude.decimal().size, 0)
 }
 
+// The place of the first digit that isn't zero. It's 3 for 0.005, and 0 for 1 or more.
+pub fn Exact.first_digit_place(self) -> Size {
+  max(@places + 1 - @digits.magnitude.decimal().size, 0)
+}
+
 // Rounds to this many places, and writes them all, even zeros at the end.
 pub fn Exact.fixed_text(self, places: Size) -> Text {
   number = @rounded(places)

@@ -34,6 +34,9 @@ pub fn Scaling.fixed_text(self, raw: Raw, places: Size) -> Text {
   }
 }
 
+// With this many places or more, no two integers are rounded alike, since they're a factor apart.
+pub fn Scaling.distinct_places(self) -> Size { @factor.first_digit_place() }
+
 fn Scaling.scaled(self, raw: Exact) -> Exact { raw.times(@factor).plus(@offset) }
 
 const negative_zero_bits: u32 = 0x8000_0000

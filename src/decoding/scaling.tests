@@ -159,3 +159,25 @@ test "any integer is rounded by the rule, whatever its factor and offset" (
       == number_model.fixed_text(signed, factor, offset, places)
   }
 }
+
+fn distinct_places(factor: Str) -> Size { scaling(factor, "0").distinct_places() }
+
+test distinct_places {
+  "250"    => 0
+  "1.000"  => 0
+  "0.999"  => 1
+  "-0.10"  => 1
+  "0.0015" => 3
+  "1e-400" => 400
+}
+
+test "with enough places, neighboring integers are never rounded alike" (
+  n: i32,
+  factor: Scientific,
+  offset: Scientific,
+) {
+  if factor.digits == 0 { return }
+  scale = scaling(factor.text(), offset.text())
+  places = scale.distinct_places() + each(0..3)
+  expect scale.fixed_text(:signed(n), places) != scale.fixed_text(:signed(Int(n) + 1), places)
+}

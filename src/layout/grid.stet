@@ -17,8 +17,7 @@ internal fn grid(
   cell_text: fn(Side, Int) -> Text,
 ) -> Text {
   is_changed = Set.of(changed)
-  shown_rows = with_neighbors(changed.map(index => index / columns), rows)
-  shown_columns = with_neighbors(changed.map(index => index % columns), columns)
+  (shown_rows, shown_columns) = shown_rows_and_columns(rows, columns, changed)
 
   var blocks = List<Text>()
   for block in shown_columns.chunks(columns_per_block) {
@@ -39,6 +38,19 @@ internal fn grid(
   }
 
   blocks.join("\n")
+}
+
+// Returns the indexes of the cells that `grid` shows.
+internal fn shown_cells(rows: Int, columns: Int, changed: [Int]) -> List<Int> {
+  (shown_rows, shown_columns) = shown_rows_and_columns(rows, columns, changed)
+  shown_rows.flat_map(row => shown_columns.map(column => row * columns + column))
+}
+
+fn shown_rows_and_columns(rows: Int, columns: Int, changed: [Int]) -> (List<Int>, List<Int>) {
+  (
+    with_neighbors(changed.map(index => index / columns), rows),
+    with_neighbors(changed.map(index => index % columns), columns),
+  )
 }
 
 // It stands for rows or columns that are left out.

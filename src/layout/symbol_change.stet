@@ -4,6 +4,7 @@ import decoding/element { Encoding }
 import decoding/images { Side }
 import symbols/symbol { Direction, Shape, Symbol }
 import ./grid { grid }
+import ./numbers { Numbers }
 import ./text_table { number_table }
 
 internal fn explain(comparison: Comparison, symbol: Symbol) -> Text {
@@ -11,8 +12,8 @@ internal fn explain(comparison: Comparison, symbol: Symbol) -> Text {
 
   // A scalar goes from its value in the first image to its value in the second.
   claim if symbol.shape is :scalar {
-    before = symbol.value_text(comparison.value(:before, symbol, 0))
-    after = symbol.value_text(comparison.value(:after, symbol, 0))
+    before = Numbers.of(comparison, symbol).text(:before, 0)
+    after = Numbers.of(comparison, symbol).text(:after, 0)
     units = if symbol.units.is_empty() { "" } else { " {symbol.units}" }
     result.ends_with("\n  {before} -> {after}{units}\n")
   }
@@ -43,13 +44,9 @@ fn encoding_text(encoding: Encoding) -> Text {
   }
 }
 
-fn value_text(comparison: Comparison, side: Side, symbol: Symbol, index: Int) -> Text {
-  symbol.value_text(comparison.value(side, symbol, index))
-}
-
 fn scalar_change(comparison: Comparison, symbol: Symbol) -> Text {
-  before = value_text(comparison, :before, symbol, 0)
-  after = value_text(comparison, :after, symbol, 0)
+  values = Numbers.of(comparison, symbol)
+  (before, after) = (values.text(:before, 0), values.text(:after, 0))
   units = if symbol.units.is_empty() { "" } else { " {symbol.units}" }
   "  {before} -> {after}{units}\n"
 }
@@ -66,25 +63,33 @@ fn curve_change(comparison: Comparison, symbol: Symbol) -> Text {
     [["point", "at", "before", "at", "after"]]
   }
 
-  for index in changed { rows.push(point_row(comparison, symbol, index)) }
+  rows.append(point_rows(comparison, symbol, changed))
   "{axes}  {count} changed{in_units(symbol)}\n{number_table(rows)}"
 }
 
-fn point_row(comparison: Comparison, symbol: Symbol, index: Int) -> List<Text> {
+fn point_rows(comparison: Comparison, symbol: Symbol, indexes: [Int]) -> List<List<Text>> {
   // Each value follows the point's own breakpoint, from the same image.
+  claim result.size == indexes.size
   claim if comparison.symbol_table.axis(symbol, :row) is some(curve) {
-    result is [_, first_at, first, second_at, second]
-      and first_at == breakpoint_text(comparison, :before, curve, index)
-      and first == symbol.value_text(comparison.value(:before, symbol, index))
-      and second_at == breakpoint_text(comparison, :after, curve, index)
-      and second == symbol.value_text(comparison.value(:after, symbol, index))
+    every at, index in indexes {
+      result[at] is [_, first_at, first, second_at, second]
+        and first_at == breakpoint_text(Numbers.of(comparison, curve), :before, index)
+        and first == Numbers.of(comparison, symbol).text(:before, index)
+        and second_at == breakpoint_text(Numbers.of(comparison, curve), :after, index)
+        and second == Numbers.of(comparison, symbol).text(:after, index)
+    }
   }
 
-  before = value_text(comparison, :before, symbol, index)
-  after = value_text(comparison, :after, symbol, index)
-  axis = comparison.symbol_table.axis(symbol, :row) else return ["[{index}]", before, after]
-  before_at = breakpoint_text(comparison, :before, axis, index)
-  after_at = breakpoint_text(comparison, :after, axis, index)
+  values = Numbers.of(comparison, symbol)
+  breakpoints = Numbers.of_axis(comparison, symbol, :row)
+  indexes.map(index => point_row(values, breakpoints, index))
+}
+
+fn point_row(values: Numbers, breakpoints: Numbers?, index: Int) -> List<Text> {
+  (before, after) = (values.text(:before, index), values.text(:after, index))
+  axis = breakpoints else return ["[{index}]", before, after]
+  before_at = breakpoint_text(axis, :before, index)
+  after_at = breakpoint_text(axis, :after, index)
   ["[{index}]", before_at, before, after_at, after]
 }
 
@@ -95,40 +100,40 @@ fn map_change(comparison: Comparison, symbol: Symbol, rows: Int, columns: Int) -
   count = share_text(changed, symbol, "cell")
   if changed.is_empty() { return "{axes}  {count} changed\n" }
 
+  values = Numbers.of(comparison, symbol)
+  row_axis = Numbers.of_axis(comparison, symbol, :row)
+  column_axis = Numbers.of_axis(comparison, symbol, :column)
   cells = grid(
     rows,
     columns,
     changed,
-    (side, direction, at) => grid_label(comparison, side, symbol, direction, at),
-    (side, index) => value_text(comparison, side, symbol, index),
+    (side, direction, at) => match direction {
+      :row => grid_label(row_axis, side, at)
+      :column => grid_label(column_axis, side, at)
+    },
+    (side, index) => values.text(side, index),
   )
   "{axes}  {count} changed (marked *){in_units(symbol)}\n{cells}"
 }
 
-fn grid_label(
-  comparison: Comparison,
-  side: Side,
-  symbol: Symbol,
-  direction: Direction,
-  at: Int,
-) -> Text {
-  axis = comparison.symbol_table.axis(symbol, direction) else return "[{at}]"
-  "[{at}]={breakpoint_text(comparison, side, axis, at)}"
+fn grid_label(breakpoints: Numbers?, side: Side, at: Int) -> Text {
+  axis = breakpoints else return "[{at}]"
+  "[{at}]={breakpoint_text(axis, side, at)}"
 }
 
-fn breakpoint_text(comparison: Comparison, side: Side, axis: Symbol, index: Int) -> Text {
-  // It's that image's value in the axis's own scaling, and is marked just if one of its bytes
-  // changed.
+fn breakpoint_text(breakpoints: Numbers, side: Side, index: Int) -> Text {
+  // It's the axis's value in that image, and is marked just if one of its bytes changed.
+  spec axis = breakpoints.symbol
   spec start = axis.address + index * axis.encoding.element.size
   spec has_moved = any address in start..start + axis.encoding.element.size {
-    comparison.images.differ_at(address)
+    breakpoints.comparison.images.differ_at(address)
   }
 
-  claim result
-    == (if has_moved { "*" } else { "" }) + axis.value_text(comparison.value(side, axis, index))
+  claim result == (if has_moved { "*" } else { "" }) + breakpoints.text(side, index)
 
-  mark = if comparison.images.differ_in(axis.element_span(index)) { "*" } else { "" }
-  "{mark}{value_text(comparison, side, axis, index)}"
+  span = breakpoints.symbol.element_span(index)
+  mark = if breakpoints.comparison.images.differ_in(span) { "*" } else { "" }
+  "{mark}{breakpoints.text(side, index)}"
 }
 
 // Says how many symbols have this curve as an axis, if any do.
@@ -148,9 +153,9 @@ fn axis_change(comparison: Comparison, symbol: Symbol, direction: Direction, lab
   if moved.is_empty() { return "{heading}\n" }
 
   var text = "{heading}: {share_text(moved, axis, "breakpoint")} moved\n"
+  breakpoints = Numbers.of(comparison, axis)
   for index in moved {
-    before = value_text(comparison, :before, axis, index)
-    after = value_text(comparison, :after, axis, index)
+    (before, after) = (breakpoints.text(:before, index), breakpoints.text(:after, index))
     text.add("    [{index}] {before} -> {after}\n")
   }
 

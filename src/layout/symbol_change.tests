@@ -290,3 +290,108 @@ test "an axis counts each symbol that names it once, and only the after image's 
   expect shown[0].lines()[1] == "  axis of 3 symbols, out of order in the after image"
   expect not shown[1..].any(entry => entry.contains("axis of") or entry.contains("out of order"))
 }
+
+// The same, for rows that end with their decimals.
+fn rounded_entries(rows: Str, before: [u8], after: [u8]) -> List<Text> {
+  header = "name,address,type,order,factor,offset,units,axes,owner,row_axis,column_axis,decimals"
+  compared = compare(table_file.parse("{header}\n{rows}"), Images { base: 0, before, after })
+  compared.changed.map(symbol => explain(compared, symbol))
+}
+
+fn rounded_change(scaling: Str, decimals: Int, before: u8, after: u8) -> Text {
+  rounded_entries("s,0,u8,,{scaling},,,a@b.c,,,{decimals}", [before], [after])[0].lines()[1].trim()
+}
+
+test rounded_change {
+  "0.001,1", 2, 1, 5            => "1.00 -> 1.01"
+  "0.001,1", 2, 1, 4            => "1.001 -> 1.004"
+  "0.001,-0.004", 2, 0, 8       => "-0.004 -> 0.004"
+  "0.00152587890625,", 1, 1, 80 => "0.0 -> 0.1"
+  "0.00152587890625,", 1, 1, 2  => "0.002 -> 0.003"
+  "-0.5,", 0, 1, 2              => "-0.5 -> -1.0"
+  "1e-16,", 15, 1, 2            => "0.0000000000000001 -> 0.0000000000000002"
+}
+
+test "only the points that would look alike get more places" {
+  // The first point would round like the last, but it isn't shown.
+  row = "trim,0,u8,,0.01,,,4,a@b.c,,,1"
+  expect rounded_entries(row, [201, 11, 52, 200], [201, 12, 77, 99])[0] == """
+    trim: curve, u8, at 0x00000000-0x00000003
+      3 of 4 points changed
+      point  before  after
+        [1]    0.11   0.12
+        [2]     0.5    0.8
+        [3]     2.0    1.0
+
+    """
+}
+
+test "a grid's cells get more places if they'd look like another that it shows" {
+  row = "fuel,0,u8,,0.01,,,2x3,a@b.c,,,1"
+  expect rounded_entries(row, [11, 52, 12, 53, 70, 71], [33, 52, 12, 53, 70, 71])[0] == """
+    fuel: 2x3 map, u8, at 0x00000000-0x00000005
+      1 of 6 cells changed (marked *)
+      before   [0]   [1]
+         [0]  *0.1  0.52
+         [1]  0.53   0.7
+       after   [0]   [1]
+         [0]  *0.3  0.52
+         [1]  0.53   0.7
+
+    """
+}
+
+test "a breakpoint that would look like another has more places in every entry" {
+  rows = """
+    load,0,u8,,0.01,,,4,a@b.c,,,1
+    limit,4,u8,,,,,4,a@b.c,load,,3
+    fuel,8,u8,,,,,1x4,a@b.c,,load,
+    """
+  before: [u8] = [11, 31, 52, 53, 1, 2, 3, 4, 1, 2, 3, 4]
+  after: [u8] = [12, 31, 52, 53, 1, 2, 9, 4, 1, 9, 3, 4]
+  expect rounded_entries(rows, before, after).join("") == """
+    load: curve, u8, at 0x00000000-0x00000003
+      axis of 2 symbols
+      1 of 4 points changed
+      point  before  after
+        [0]    0.11   0.12
+    limit: curve, u8, at 0x00000004-0x00000007
+      points by load: 1 of 4 breakpoints moved
+        [0] 0.11 -> 0.12
+      1 of 4 points changed
+      point    at  before    at  after
+        [2]  0.52   3.000  0.52  9.000
+    fuel: 1x4 map, u8, at 0x00000008-0x0000000b
+      columns by load: 1 of 4 breakpoints moved
+        [0] 0.11 -> 0.12
+      1 of 4 cells changed (marked *)
+      before  [0]=*0.11  [1]=0.3  [2]=0.52
+         [0]          1       *2         3
+       after  [0]=*0.12  [1]=0.3  [2]=0.52
+         [0]          1       *9         3
+
+    """
+}
+
+type Tiny = Int where 0 <= it <= 3
+
+test "whatever the decimals, a grid's numbers are equal just if their stored values are" (
+  before: [u8; 9],
+  after: [u8; 9],
+  factor: i8,
+  factor_places: Tiny,
+  offset: i16,
+  decimals: Tiny,
+) {
+  // When the middle cell changes, all nine are shown.
+  if factor == 0 or before[4] == after[4] { return }
+  row = "s,0,i8,,{factor}e-{factor_places},{offset}e-3,,3x3,a@b.c,,,{decimals}"
+  shown = grid_words(rounded_entries(row, before, after)[0])
+    .filter(words => words[0].starts_with("["))
+    .flat_map(words => words[1..].map(word => word.trim_prefix("*").to_float()))
+  stored = concat([before, after])
+  expect shown.size == 18 and shown.all(number => number is not none)
+  for i in 0..18 {
+    for j in 0..18 { expect (shown[i] == shown[j]) == (stored[i] == stored[j]) }
+  }
+}

@@ -2,7 +2,7 @@
 pub module
 
 import smtp
-import decoding/element { Encoding, Raw }
+import decoding/element { Encoding }
 import decoding/scaling { Scaling }
 import decoding/span { Address, Span }
 
@@ -44,11 +44,6 @@ pub data Symbol {
   row_axis: Text? = none,  // An axis is the name of the curve that has the breakpoints.
   column_axis: Text? = none,
   decimals: Decimals? = none,  // An integer's physical values are rounded to this many places.
-}
-
-pub fn Symbol.value_text(self, raw: Raw) -> Text {
-  places = @decimals else return @scaling.physical_text(raw)
-  @scaling.fixed_text(raw, places)
 }
 
 pub fn Symbol.axis_name(self, direction: Direction) -> Str? {
