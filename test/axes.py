@@ -1,6 +1,6 @@
 #!/usr/bin/env python3
-"""Runs the built program on 50,000 symbols that share 2,000 axes, and compares every entry with one
-that's worked out here. Spacing is left to the tests in src/."""
+"""Runs the built program on 50,000 symbols that share 2,000 axes, many with decimals, and compares every
+entry with one that's worked out here. Spacing is left to the tests in src/."""
 import os
 import random
 import re
@@ -8,6 +8,8 @@ import struct
 import subprocess
 from collections import Counter
 from dataclasses import dataclass
+from decimal import ROUND_HALF_UP, Decimal
+from functools import cached_property
 from pathlib import Path
 
 STRUCT_CODES = dict(u8="B", i8="b", u16="H", i16="h", u32="I", i32="i", u64="Q", i64="q", f16="e", f32="f")
@@ -24,6 +26,10 @@ class Symbol:
     def __post_init__(self):
         self.element, self.order = rng.choice(list(STRUCT_CODES)), rng.choice(["little", "big"])
         self.factor, self.offset = rng.choice([1, 25, -3]), rng.choice([0, -40])
+        self.is_float = self.element[0] == "f"
+        if not self.is_float:
+            self.factor = rng.choice([self.factor, Decimal("0.015"), Decimal("-0.0078125")])
+        self.decimals = rng.choice([None, None, 0, 1, 2, 15])
         self.units = rng.choice(["", f"{self.name}/s"])
         self.owner = f"owner{rng.randrange(20)}@example.com"
         self.edits = [at for at, (old, new) in enumerate(zip(*self.stored.values())) if old != new]
@@ -32,8 +38,34 @@ class Symbol:
         values = self.stored[side]
         return struct.pack(f"{'<' if self.order == 'little' else '>'}{len(values)}{STRUCT_CODES[self.element]}", *values)
 
+    def physical(self, stored):
+        return Decimal(stored) * self.factor + self.offset
+
+    @cached_property
+    def shown(self):
+        """The indexes whose values mustn't look alike."""
+        if users[self.name]:
+            return range(self.sizes[0])
+        if not self.sizes[1:]:
+            return self.edits
+        shown_rows, shown_columns = shown_rows_and_columns(self)
+        return [row * self.sizes[1] + column for row in shown_rows for column in shown_columns]
+
+    @cached_property
+    def texts(self):
+        """Each shown value's text, by its stored value."""
+        exact = {values[at]: self.physical(values[at]) for values in self.stored.values() for at in self.shown}
+        if self.decimals is None or self.is_float:
+            return {stored: f"{number.normalize():f}" for stored, number in exact.items()}
+        uses = Counter(rounded(number, self.decimals) for number in exact.values())
+        more_places = next(places for places in range(16) if abs(self.factor) * 10 ** places >= 1)
+        texts = {stored: rounded(number, self.decimals if uses[rounded(number, self.decimals)] == 1 else more_places)
+                 for stored, number in exact.items()}
+        assert len(set(map(Decimal, texts.values()))) == len(texts)
+        return texts
+
     def value(self, side, at):
-        return self.stored[side][at] * self.factor + self.offset
+        return self.texts[self.stored[side][at]]
 
     def marked(self, side, at):
         return f"{'*' * (at in self.edits)}{self.value(side, at)}"
@@ -43,6 +75,11 @@ class Symbol:
 
     def share(self, noun):
         return f"{len(self.edits)} of {counted(len(self.stored['after']), noun)}"
+
+
+def rounded(number, places):
+    number = number.quantize(Decimal(10) ** -places, ROUND_HALF_UP)
+    return f"{number if number else abs(number):f}"
 
 
 def counted(count, noun):
@@ -75,17 +112,18 @@ rows, address = [], 0
 for symbol in symbols:
     row_axis, column_axis, *_ = [axis.name if axis else "" for axis in symbol.axes] + [""]
     rows.append(f"{column_axis},{symbol.name},{address},{symbol.element},{symbol.order},{symbol.factor},{symbol.offset},"
-                f"{symbol.units},{'x'.join(map(str, symbol.sizes))},{symbol.owner},{row_axis}\n")
+                f"{symbol.units},{'x'.join(map(str, symbol.sizes))},{symbol.owner},{row_axis},"
+                f"{'' if symbol.decimals is None else symbol.decimals}\n")
     address += len(symbol.packed("before"))
 rng.shuffle(rows)
-Path("symbols.csv").write_text("column_axis,name,address,type,order,factor,offset,units,axes,owner,row_axis\n" + "".join(rows))
+Path("symbols.csv").write_text("column_axis,name,address,type,order,factor,offset,units,axes,owner,row_axis,decimals\n" + "".join(rows))
 for side in ["before", "after"]:
     Path(f"{side}.bin").write_bytes(b"".join(symbol.packed(side) for symbol in symbols))
 
 
 def axis_lines(symbol):
     if users[symbol.name]:
-        points = [symbol.value("after", at) for at in range(symbol.sizes[0])]
+        points = [symbol.physical(stored) for stored in symbol.stored["after"]]
         is_in_order = points in (sorted(points), sorted(points, reverse=True))
         yield f"axis of {counted(users[symbol.name], 'symbol')}" + ", out of order in the after image" * (not is_in_order)
     for labeled, axis in zip(["rows", "columns"] if symbol.sizes[1:] else ["points"], symbol.axes):
@@ -106,11 +144,17 @@ def label(axis, side, at):
     return f"[{at}]={axis.marked(side, at)}" if axis else f"[{at}]"
 
 
-def grid_lines(grid):
-    """Leaves out the marks of gaps."""
-    (height, width), (row_axis, column_axis) = grid.sizes, grid.axes
+def shown_rows_and_columns(grid):
+    height, width = grid.sizes
     shown_rows = [row for row in range(height) if any(abs(at // width - row) <= 1 for at in grid.edits)]
     shown_columns = [column for column in range(width) if any(abs(at % width - column) <= 1 for at in grid.edits)]
+    return shown_rows, shown_columns
+
+
+def grid_lines(grid):
+    """Leaves out the marks of gaps."""
+    (_, width), (row_axis, column_axis) = grid.sizes, grid.axes
+    shown_rows, shown_columns = shown_rows_and_columns(grid)
     yield f"{grid.share('cell')} changed (marked *){grid.in_units()}"
     for start in range(0, len(shown_columns), 8):
         block = shown_columns[start:start + 8]
@@ -147,3 +191,8 @@ for section, (owner, theirs) in zip(sections, owned.items()):
 
 assert sum(not symbol.edits for symbol in changed) > 5_000 and len(symbols) - len(changed) > 5_000
 assert report.count("out of order") > 100 and report.count("=*") > 1_000
+has_more_places = [
+    any(len(text.partition(".")[2]) > symbol.decimals for text in symbol.texts.values())
+    for symbol in changed if symbol.edits and symbol.decimals is not None and not symbol.is_float
+]
+assert min(has_more_places.count(True), has_more_places.count(False)) > 1_000

@@ -1,6 +1,7 @@
 import comparing/comparison { compare }
 import decoding/images { Images }
 import decoding/span { address_text }
+import symbols/symbol { Decimals }
 import symbols/table_file
 
 fn mail_to_ann() -> Mail {
@@ -147,4 +148,47 @@ test "a mail shows somebody else's breakpoints, but has no entry or excerpt for 
     """)
   expect mail.attachments.map(file => file.bytes.utf8_lossy())
     == ["# limit\n0x00000000  01 02\n", "# limit\n0x00000000  01 02\n"]
+}
+
+// Cy's symbol uses Ann's axis. Each of the three cells is a symbol's decimals.
+fn mails_with(cells: [Text], before: [u8], after: [u8]) -> List<Mail> {
+  symbol_table = table_file.parse("""
+    name,address,type,order,factor,offset,units,axes,owner,row_axis,decimals
+    load,0,u8,,0.001,,,2,ann@example.com,,{cells[0]}
+    idle,2,i8,,0.015,,,,bo@example.com,,{cells[1]}
+    limit,3,u8,,0.25,,,2,cy@example.com,load,{cells[2]}
+    """)
+  compared = compare(symbol_table, Images { base: 0, before, after })
+  sender = smtp.Address.parse("tool@example.com") else panic("that's an address")
+  names = ImageNames { before: "old.bin", after: "new.bin" }
+  owners.group(compared.changed).map(owned => compose(compared, names, sender, owned))
+}
+
+test "a mail's numbers are rounded, but never so as to hide a change" {
+  [_, to_bo, to_cy] = mails_with(["1", "2", "0"], [1, 200, 67, 0, 0], [4, 200, 69, 0, 0])
+    else panic("all three are mailed")
+  expect to_bo.text.contains("\n  1.01 -> 1.04\n")
+  expect to_cy.text.contains("\n    [0] 0.001 -> 0.004\n")
+}
+
+test "decimals make no difference to who's mailed, about which symbols, or to the excerpts" (
+  decimals: [Decimals?; 3],
+  before: [u8; 6],
+  flips: [Bool; 6],
+) {
+  after = List.filled_by(6, at => if flips[at] { before[at] ^ 1 } else { before[at] })
+  cells = decimals.map(places => places.map(count => "{count}") else "")
+  rounded = mails_with(cells, before, after)
+  plain = mails_with(["", "", ""], before, after)
+  expect rounded.size == plain.size
+  for at, mail in rounded {
+    expect mail.to[0].address.as_str() == plain[at].to[0].address.as_str()
+    expect mail.subject == plain[at].subject
+    expect unindented_lines(mail.text) == unindented_lines(plain[at].text)
+    expect mail.attachments.map(file => file.bytes) == plain[at].attachments.map(file => file.bytes)
+  }
+}
+
+fn unindented_lines(text: Str) -> List<Str> {
+  text.lines().filter(line => not line.starts_with(" "))
 }
