@@ -31,17 +31,20 @@ That report includes:
       2 of 48 cells changed (marked *), in deg
       before  [3]=3000  [4]=*4000  [5]=5000  [6]=6000
       [1]=20      11.5       14.5      17.5      20.5
-      [2]=40         9        *12       *15        18
+      [2]=40       9.0      *12.0     *15.0      18.0
       [3]=60       6.5        9.5      12.5      15.5
        after  [3]=3000  [4]=*4200  [5]=5000  [6]=6000
       [1]=20      11.5       14.5      17.5      20.5
-      [2]=40         9      *13.5       *17        18
+      [2]=40       9.0      *13.5     *17.0      18.0
       [3]=60       6.5        9.5      12.5      15.5
 
     boost_limit: curve, u8, at 0x0000009a-0x000000a1
       points by speed, in rpm: 1 of 8 breakpoints moved
         [4] 4000 -> 4200
       0 of 8 points changed
+
+    throttle_limit: scalar, u16 big-endian, at 0x000000a2-0x000000a3
+      40.334 -> 40.762 %
 
     == Unmapped: 2 changed bytes that no symbol describes ==
 
@@ -68,7 +71,7 @@ Images are raw bytes. If their first byte isn't at address 0, give its address, 
 | 3 | The report couldn't be written. Nothing was sent |
 
 ## The symbol table
-It's a CSV file in UTF-8, like example/symbols.csv. The header has to name each of these columns once, in any order, but it may leave out `row_axis` and `column_axis`. Other columns are ignored.
+It's a CSV file in UTF-8, like example/symbols.csv. The header has to name each of these columns once, in any order, but it may leave out `row_axis`, `column_axis` and `decimals`. Other columns are ignored.
 
 | Column | What it holds |
 |-|-|
@@ -81,8 +84,14 @@ It's a CSV file in UTF-8, like example/symbols.csv. The header has to name each 
 | axes | Blank for a scalar, `8` for a curve of 8 points, or `6x8` for a map of 6 rows and 8 columns, stored a row at a time |
 | owner | One e-mail address, in ASCII |
 | row_axis, column_axis | Blank, or the exact name of the curve that has the breakpoints. A curve may have only a `row_axis`, and a scalar neither |
+| decimals | Blank, or how many decimal places to show, from 0 to 15 |
 
-An integer's physical value is exact. A finite float that isn't zero is shown like this:
+An integer's physical value is exact if its `decimals` is blank. Otherwise it's rounded once to that many places, so with 3, the example's 40.33355712890625 is 40.334:
+- With 2 places, 1.005 is `1.01` and -1.005 is `-1.01`, since a tie goes away from zero. 14 is `14.00`, and -0.004 is `0.00`. With 0 places there's no point.
+- A breakpoint goes by its axis's own `decimals`, wherever it's shown.
+- Rounding never hides a difference. If two different values in a symbol's entry, or two different breakpoints of an axis, would look alike, just those get more places: as many as reach the factor's first digit that isn't 0. So with 2 places and a factor of 0.001, you see `1.001 -> 1.004` and never `1.00 -> 1.00`.
+
+A float's `decimals` is checked, but makes no difference. A finite float that isn't zero is shown like this:
 - Its exact physical value is the stored value, exactly, times the factor, plus the offset.
 - That's rounded to the fewest decimal places, from none upward, at which it still stands for the stored float. A tie goes away from zero, and a number that rounds to zero is 0, with no sign.
 - A number stands for a float if (number - offset) / factor is nearer to it than to any other float of the symbol's own type. One that's just halfway between two floats stands for neither, and one that would overflow to infinity stands for none.
@@ -90,7 +99,7 @@ An integer's physical value is exact. A finite float that isn't zero is shown li
 So 0.1 shows as 0.1 in either type, an f32 0.1 times 3 as 0.3, and an f16 264.25 as 264.3. Whole digits are never rounded away, so an f32 1e20 shows as 100000002004087734272.
 
 ## Axes
-A curve that's named as an axis can be anywhere in the table, and symbols may share it. Its points are the breakpoints, in its own type, order, scaling and units. The table is refused if an axis is missing, isn't a curve, names an axis itself, or hasn't exactly as many points as the rows, columns or points that it labels.
+A curve that's named as an axis can be anywhere in the table, and symbols may share it. Its points are the breakpoints, in its own type, order, scaling, decimals and units. The table is refused if an axis is missing, isn't a curve, names an axis itself, or hasn't exactly as many points as the rows, columns or points that it labels.
 
 A breakpoint has moved if one of its bytes changed. Every curve and map that uses it then counts as changed, so it's reported and its owner is mailed, even if none of its own bytes changed. The axis is reported once, under its own owner.
 
@@ -128,13 +137,13 @@ The mails, up to the call of the mail library:
 ## What's only tested
 - Reading the options, the images and the CSV, including that Intel HEX and S-records are refused.
 - Writing the report, including that a failure never leaves part of one in the file.
-- Scaling to physical values and writing them as numbers, including that different values are never shown alike, and that a float's number gives the stored value when it's entered again. Every f16, and drawn floats of both types with drawn factors and offsets, are compared with a slow model of the rule above.
+- Scaling to physical values and writing them as numbers, including rounding to `decimals`, that different values are never shown alike, and that a float's number gives the stored value when it's entered again. Every f16, and drawn floats and integers with drawn factors and offsets, are compared with a slow model of the rules above.
 - The tables of a curve's points and a map's cells, including that a cell is shown with its own row's and column's breakpoints from its own image.
 - An entry's lines about axes, the rest of its heading, and the counts in the summary.
 - A mail's subject and its HTML copy, the wording of each owner's line on standard error, that an accepted mail does count as mailed, and recognizing `SMTP=log`.
 - Talking to the relay. test/mail.py and test/login.py use real SMTP servers on the same machine, with refusals, a 10 MB limit, TLS and a login.
 
-test/large.py runs two 16 MiB images with 50,000 symbols. It checks every changed value and unmapped byte against Python's decoding, and all twenty owners' mails as they arrive. test/axes.py runs 50,000 symbols that share 2,000 axes, and compares every entry with a model in Python.
+test/large.py runs two 16 MiB images with 50,000 symbols. It checks every changed value and unmapped byte against Python's decoding, and all twenty owners' mails as they arrive. test/axes.py runs 50,000 symbols that share 2,000 axes, many with `decimals`, and compares every entry with a model in Python.
 
 ## What's checked at run time
 The limits on an address, an axis and an exponent are checked as they're read. Some indexes and sums, mostly in the layout, are checked as they're used, and a bug there would stop the program with exit code 101.
