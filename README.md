@@ -122,6 +122,8 @@ The comparison, from the symbols and images as they were read:
 The report, up to the text that's handed over to be written:
 - It has one entry for each changed symbol, which starts with its name, in its owner's section. A scalar's entry ends with its value before and its value after. The rest of a curve's or a map's entry is only tested, apart from the next rule.
 - A breakpoint's text in a table is the axis's value in the image that's asked for, with `*` just if it moved. A changed point's row has each of its values after its own breakpoint from the same image. Lining those rows up, and which label goes where in a grid, are only tested.
+- A scalar's, a changed point's or a breakpoint's number goes by its own symbol's scaling and `decimals`. It's only rounded to fixed places if it's an integer with `decimals`, and then to that many, unless it's marked as needing more.
+- Of the values that are compared, the ones marked are just those that round like a different one. Choosing which to compare, the rounding itself, and that the extra places tell them apart are only tested.
 - Two addresses count as one owner if and only if they differ in nothing but case.
 - It lists each unmapped region once, by address and size, with all of its bytes in both images.
 - Its summary says that the images are identical if and only if no byte changed.

@@ -2,6 +2,7 @@
 import comparing/comparison { Comparison }
 import decoding/element { Raw }
 import decoding/images { Side }
+import decoding/scaling { Scaling }
 import symbols/symbol { Direction, Symbol }
 import ./grid { shown_cells }
 
@@ -10,6 +11,8 @@ import ./grid { shown_cells }
 internal data Numbers { comparison: read Comparison, symbol: read Symbol, ambiguous: Set<Text> }
 
 internal fn Numbers.of(comparison: Comparison, symbol: Symbol) -> Numbers {
+  claim identical(result.comparison, comparison) and identical(result.symbol, symbol)
+
   Numbers { comparison, symbol, ambiguous: ambiguous_texts(comparison, symbol) }
 }
 
@@ -23,6 +26,19 @@ internal fn Numbers.of_axis(
 }
 
 internal fn Numbers.text(self, side: Side, index: Int) -> Text {
+  // It's that image's value in the symbol's own scaling. Only an integer with decimals is rounded,
+  // and it has just that many places unless they'd be ambiguous.
+  spec value = @comparison.value(side, @symbol, index)
+  claim if @symbol.decimals is some(decimals) and value is :unsigned(_) | :signed(_) {
+    is_ambiguous = @ambiguous.has(@symbol.scaling.fixed_text(value, decimals))
+    result == @symbol.scaling.fixed_text(
+      value,
+      if is_ambiguous { @symbol.scaling.distinct_places() } else { decimals },
+    )
+  } else {
+    result == @symbol.scaling.physical_text(value)
+  }
+
   raw = @comparison.value(side, @symbol, index)
   scaling = @symbol.scaling
   places = @symbol.decimals else return scaling.physical_text(raw)
@@ -31,22 +47,67 @@ internal fn Numbers.text(self, side: Side, index: Int) -> Text {
 }
 
 fn ambiguous_texts(comparison: Comparison, symbol: Symbol) -> Set<Text> {
-  var ambiguous = Set<Text>()
-  places = symbol.decimals else return ambiguous
+  places = symbol.decimals else return Set()
   if symbol.encoding.element is :f16 | :f32 or places >= symbol.scaling.distinct_places() {
-    return ambiguous
+    return Set()
   }
 
-  var first_values = Map<Text, Raw>()
-  for index in shown_elements(comparison, symbol) {
-    for side in Side.all {
-      raw = comparison.value(side, symbol, index)
-      rounded = symbol.scaling.fixed_text(raw, places)
-      if first_values.get_or_insert(rounded, raw) != raw { ambiguous.add(rounded) }
+  // An element that didn't change has the same value in both images.
+  var values =
+    shown_elements(comparison, symbol).map(index => comparison.value(:before, symbol, index))
+  for index in comparison.changed_elements(symbol) {
+    values.push(comparison.value(:after, symbol, index))
+  }
+
+  shared_texts(symbol.scaling, places, values)
+}
+
+fn shared_texts(scaling: Scaling, places: Size, values: [Raw]) -> Set<Text> {
+  // It has a text if and only if two different values are both rounded to it.
+  spec texts = values.map(raw => scaling.fixed_text(raw, places))
+  claim every i in 0..values.size {
+    every j in 0..i {
+      if values[i] != values[j] and texts[i] == texts[j] { result.has(texts[i]) }
     }
   }
 
-  ambiguous
+  claim every text: Text {
+    if result.has(text) {
+      any i in 0..values.size {
+        any j in 0..values.size {
+          values[i] != values[j] and texts[i] == text and texts[j] == text
+        }
+      }
+    }
+  }
+
+  var first_values = Map<Text, Raw>(), shared = Set<Text>()
+  for at, raw in values {
+    invariant every i in 0..at {
+      first_values.get(texts[i]) is some(first) and (first == values[i] or shared.has(texts[i]))
+    }
+
+    invariant every text: Text {
+      if first_values.get(text) is some(first) {
+        any i in 0..at { texts[i] == text and identical(values[i], first) }
+      }
+    }
+
+    invariant every text: Text {
+      if shared.has(text) {
+        any i in 0..at {
+          any j in 0..at {
+            values[i] != values[j] and texts[i] == text and texts[j] == text
+          }
+        }
+      }
+    }
+
+    rounded = scaling.fixed_text(raw, places)
+    if first_values.get_or_insert(rounded, raw) != raw { shared.add(rounded) }
+  }
+
+  shared
 }
 
 // Returns the indexes of the elements that the symbol's entry shows. Other entries may show any of
