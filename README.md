@@ -109,24 +109,25 @@ Each value is shown with the breakpoints of its own image, and `*` marks one tha
 These hold for all images and symbols, in any run that doesn't crash or run out of memory.
 
 The comparison, from the symbols and images as they were read:
-- It lists a symbol if and only if a byte changed in it or in an axis that it names, and lists it once. So when a breakpoint moves, the axis and all of its users are listed.
-- It lists a point, a cell or a breakpoint if and only if one of its own bytes changed, and lists it once.
-- Each stored value is decoded from all of its own bytes, in its declared type and byte order. A float is the one with exactly those bits, and an f32 is a NaN only if IEEE 754 says so. Scaling it and writing it as a number are only tested.
+- A symbol counts as changed, once, if and only if a byte changed in it or in an axis that it names. So when a breakpoint moves, the axis and all of its users count.
+- A point, a cell or a breakpoint counts as changed, once, if and only if one of its own bytes did.
+- Each stored value is decoded from all of its own bytes, in its declared type and byte order. A float is the one with exactly those bits, and an f32 is a NaN only if IEEE 754 says so.
 - Decoding any element and encoding it again gives the same bytes, even for a NaN.
 - The unmapped regions hold exactly the changed bytes that are outside every symbol, and no byte is in two.
-- Symbols are refused as overlapping if and only if two share a byte, and a comparison can't be given any that do.
-- Symbols that don't overlap are refused if and only if an axis breaks a rule under Axes, or is given for a scalar or as a curve's `column_axis`. The axis that's used is the one symbol with that name.
+- A table is refused as overlapping if and only if two symbols share a byte. Such a table is never used for a comparison.
+- Once its rows have been read, a table with no overlap is refused if and only if a symbol doesn't fit in both images, or names an axis that it can't have (see Axes, and `row_axis` above).
+- The axis that's used is the one symbol with that name.
 - An axis's count of users has each symbol that names it once.
 - An axis counts as out of order if and only if the after image has a NaN in it, or both a step up and a step down. Telling a NaN, and which of two values is lower, are only tested.
 
 The report, up to the text that's handed over to be written:
-- It has one entry for each changed symbol, which starts with its name, in its owner's section. A scalar's entry ends with its value before and its value after. The rest of a curve's or a map's entry is only tested, apart from the next rule.
-- A breakpoint's text in a table is the axis's value in the image that's asked for, with `*` just if it moved. A changed point's row has each of its values after its own breakpoint from the same image. Lining those rows up, and which label goes where in a grid, are only tested.
-- A scalar's, a changed point's or a breakpoint's number goes by its own symbol's scaling and `decimals`. It's only rounded to fixed places if it's an integer with `decimals`, and then to that many, unless it's marked as needing more.
-- Of the values that are compared, the ones marked are just those that round like a different one. Choosing which to compare, the rounding itself, and that the extra places tell them apart are only tested.
-- Two addresses count as one owner if and only if they differ in nothing but case.
+- It has one entry for each changed symbol, which starts with its name, in its owner's section.
+- A scalar's entry ends with its value before and its value after, each by its own scaling and `decimals`. A float ignores `decimals`. The arithmetic, and when a rounded value gets more places, are only tested.
+- Two e-mail addresses count as one owner if and only if they differ in nothing but case.
 - It lists each unmapped region once, by address and size, with all of its bytes in both images.
 - Its summary says that the images are identical if and only if no byte changed.
+
+What a curve's or a map's entry shows after its name is only tested, in the report and in the mails. That includes an axis's entry. Some of the steps are proved, such as pairing a curve's value with its breakpoint from the same image, but not that the entry is put together from them correctly.
 
 The mails, up to the call of the mail library:
 - A mail is addressed to one owner. Its plain text has one entry for each of their changed symbols and for nobody else's.
@@ -134,14 +135,15 @@ The mails, up to the call of the mail library:
 - Both hex excerpts are attached. Each has all of its image's bytes for those symbols and for any regions that are listed, and no others. So it never has more than 1,000 unmapped bytes.
 - Nothing is mailed with `--no-mail`, or before the report has been written.
 - Without `--no-mail`, once the report is written, every owner of a changed symbol is tried unless the relay has failed, and nobody is tried twice.
-- An owner counts as mailed only if the library says that the relay accepted their mail. Such a run exits with 0 if they all count as mailed, and with 1 if not.
+- An owner counts as mailed only if the library says that the relay accepted their mail.
+- A run that gets as far as mailing exits with 0 if every owner of a changed symbol counts as mailed, and with 1 if not.
 
 ## What's only tested
-- Reading the options, the images and the CSV, including that Intel HEX and S-records are refused.
+- Reading the options, the images and the CSV, including which image is taken as before and which as after, and that Intel HEX and S-records are refused.
 - Writing the report, including that a failure never leaves part of one in the file.
 - Scaling to physical values and writing them as numbers, including rounding to `decimals`, that different values are never shown alike, and that a float's number gives the stored value when it's entered again. Every f16, and drawn floats and integers with drawn factors and offsets, are compared with a slow model of the rules above.
-- The tables of a curve's points and a map's cells, including that a cell is shown with its own row's and column's breakpoints from its own image.
-- An entry's lines about axes, the rest of its heading, and the counts in the summary.
+- The tables of a curve's points and a map's cells: that every change is shown, under the right image, with the right scaling and `decimals`, and with its own breakpoints from that image.
+- An entry's list of moved breakpoints, its other lines about axes, the rest of its heading, and the counts in the summary.
 - A mail's subject and its HTML copy, the wording of each owner's line on standard error, that an accepted mail does count as mailed, and recognizing `SMTP=log`.
 - Talking to the relay. test/mail.py and test/login.py use real SMTP servers on the same machine, with refusals, a 10 MB limit, TLS and a login.
 
