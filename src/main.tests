@@ -581,6 +581,30 @@ test "an image that's saved as records isn't decoded as if it were raw bytes" wi
   })
 }
 
+test "records are refused whatever is around them, and so is ELF" with scenarios {
+  hex = ":020000000C8072\r\n:00000001FF\r\n"
+  s_records = "S10500000D48A5\r\nS9030000FC\r\n"
+  (records, title) = each((hex, "Intel HEX"), (s_records, "Motorola S-records"))
+  files: [(List<u8>, Str)] = [
+    (concat([records.replace("\n", "")]), title),
+    (concat([records.replace("\r\n", "")]), title),
+    (concat([[0xff, 0xfe], records.bytes.flat_map(byte => [byte, 0])]), title),
+    (concat(["; J", [0xf6], "rg\r\n", records]), title),
+    (concat([records, [0; 500]]), title),
+    (concat([records, [0xff; 500]]), title),
+    (concat(["\u{7f}ELF0 rest"]), "ELF"),
+  ]
+  (contents, format) = files[each(0..files.size)]
+  advice = "and not raw bytes. Convert it first, as objcopy -O binary does"
+  with_tool(() => {
+    since = checkpoint()
+    write_file("new.bin", contents)
+    expect run_command("{compare_and_mail} -o report.txt")
+      == refused("new.bin is {format}, {advice}")
+    expect read_file("report.txt") is none and since.outgoing_calls("MAIL").is_empty()
+  })
+}
+
 type RecordSize = Int where 1 <= it <= 32
 type AddressSize = Int where 2 <= it <= 4
 
