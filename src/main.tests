@@ -608,14 +608,37 @@ test "records are refused whatever is around them, and so is ELF" with scenarios
 type RecordSize = Int where 1 <= it <= 32
 type AddressSize = Int where 2 <= it <= 4
 
+table LineEnd | text: Str {
+  lf          | "\n"
+  cr_lf       | "\r\n"
+  cr          | "\r"
+  lf_cr       | "\n\r"
+  next_line   | "\u{85}"
+  record_mark | "\u{1e}"
+  zero        | "\u{0}"
+  space       | " "
+  nothing     | ""
+}
+
+type TextEncoding = utf8 | marked_utf8 | latin1 | utf16_little | utf16_big
+
 // The ways that tools differ when they write an image as records.
 data RecordStyle {
   motorola_address_size: AddressSize?,  // It's none for Intel HEX.
   record_size: RecordSize,
   is_upper_case: Bool,
-  has_cr: Bool,
-  has_byte_order_mark: Bool,
+  line_end: LineEnd,
+  encoding: TextEncoding,
   has_comment: Bool,
+  padding: List<Bool>,  // It's true for ff, and false for 00.
+}
+
+fn RecordStyle.title(self) -> Str {
+  if @motorola_address_size is none { "Intel HEX" } else { "Motorola S-records" }
+}
+
+fn RecordStyle.padding_bytes(self) -> List<u8> {
+  @padding.map(is_erased => if is_erased { u8(0xff) } else { 0 })
 }
 
 fn record(style: RecordStyle, address: Int, bytes: [u8]) -> Text {
@@ -630,14 +653,23 @@ fn record(style: RecordStyle, address: Int, bytes: [u8]) -> Text {
   mark + if style.is_upper_case { digits.upper_ascii() } else { digits }
 }
 
-fn as_records(style: RecordStyle, image: [u8]) -> Text {
-  var lines: List<Text> = if style.has_comment { ["; revision B"] } else { [] }
+fn as_records(style: RecordStyle, image: [u8]) -> List<u8> {
+  var lines: List<Text> = if style.has_comment { ["; révision B"] } else { [] }
   for at in 0..image.size by style.record_size {
     lines.push(record(style, at, image[at..].first_items(style.record_size)))
   }
 
-  start = if style.has_byte_order_mark { "\u{feff}" } else { "" }
-  start + lines.join(if style.has_cr { "\r\n" } else { "\n" })
+  text = lines.join(style.line_end.text)
+  latin1 = text.char_list().map(char => u8(Int(char)))
+  encoded = match style.encoding {
+    :utf8 => concat([text])
+    :marked_utf8 => concat(["\u{feff}", text])
+    :latin1 => latin1
+    :utf16_little => concat([[0xff, 0xfe], latin1.flat_map(byte => [byte, 0])])
+    :utf16_big => concat([[0xfe, 0xff], latin1.flat_map(byte => [0, byte])])
+  }
+
+  encoded + style.padding_bytes()
 }
 
 test "any image is compared as raw bytes, and refused as records" (
@@ -653,12 +685,45 @@ test "any image is compared as raw bytes, and refused as records" (
     records = as_records(style, image)
     write_file(name, records)
     ran = run_command(compare_only)
-    expect (ran.exit_code, ran.stdout) == (2, "") and ran.stderr.contains("{name} is ")
+    expect (ran.exit_code, ran.stdout) == (2, "")
+    expect ran.stderr.contains("{name} is {style.title()}")
 
     // Firmware may have records among its strings.
-    write_file(name, concat([image, "\n{records}\n", [0]]))
+    write_file(name, concat([image, "\n", records, "\n", [0], List.filled(records.size, u8(0x90))]))
     expect run_command(compare_only).exit_code == 0
   })
+}
+
+// A record, and what follows it. One that lacks its last digit isn't whole.
+data Piece { style: RecordStyle, bytes: List<u8>, is_whole: Bool, digits_after: List<u8> }
+
+test "a file is refused just if more than half of it is whole records, apart from 00 and ff" (
+  pieces: List<Piece>,
+) {
+  // The first byte keeps it from being text.
+  var file: List<u8> = [0x90], in_records = 0, others = 1
+  for piece in pieces {
+    whole = record(piece.style, 0, piece.bytes.first_items(250))
+    counted = if piece.is_whole { whole.size } else { 0 }
+    text = if piece.is_whole {
+      whole + codec.hex(piece.digits_after)
+    } else {
+      whole[..whole.size - 1]
+    }
+
+    file += concat([text.bytes[..3], piece.style.padding_bytes(), text.bytes[3..]])
+    in_records += counted
+    others += text.size - counted
+  }
+
+  title = pieces.first_where(piece => piece.is_whole)?.style.title()
+  expect record_file.format_of(file)?.title == if in_records > others { title } else { none }
+  if in_records <= others { return }
+
+  file.grow_by(in_records - others - 1, 0x90)
+  expect record_file.format_of(file)?.title == title
+  file.push(0x90)
+  expect record_file.format_of(file) is none
 }
 
 test "a report that can't be written has its own exit code" with scenarios {
