@@ -61,7 +61,12 @@ Every mail also lists the unmapped regions, and its excerpts have their bytes. B
 
 The relay has to offer TLS, unless it's on this machine and you give `--no-tls`. If it needs a login, set `SMTP_LOGIN` to USER:PASSWORD@HOST.
 
-Images are raw bytes. If their first byte isn't at address 0, give its address, as in `--base 0x80000000`. An Intel HEX or S-record file is refused, so convert it first, as in `objcopy -I ihex -O binary rev_a.hex rev_a.bin`. Any other file, even ELF, is taken as raw bytes.
+Images are raw bytes. If their first byte isn't at address 0, give its address, as in `--base 0x80000000`. These files are refused, and any other is taken as raw bytes:
+- ELF, which starts with the bytes 7f 45 4c 46.
+- Intel HEX or S-records, as UTF-8 text with no zero byte in which some line is a whole record. A line ends with LF, CR or both.
+- Intel HEX or S-records, as any file in which more than half of the bytes other than 00 and ff are in whole records. A record is as long as its size byte says, and needs no line end. The first one gives the format.
+
+Convert such a file first, as in `objcopy -I ihex -O binary rev_a.hex rev_a.bin`.
 
 | Exit code | Meaning |
 |-|-|
@@ -139,7 +144,7 @@ The mails, up to the call of the mail library:
 - A run that gets as far as mailing exits with 0 if every owner of a changed symbol counts as mailed, and with 1 if not.
 
 ## What's only tested
-- Reading the options, the images and the CSV, including which image is taken as before and which as after, and that Intel HEX and S-records are refused.
+- Reading the options, the images and the CSV, including which image is taken as before and which as after, and that Intel HEX, S-records and ELF are refused.
 - Writing the report, including that a failure never leaves part of one in the file.
 - Scaling to physical values and writing them as numbers, including rounding to `decimals`, that different values are never shown alike, and that a float's number gives the stored value when it's entered again. Every f16, and drawn floats and integers with drawn factors and offsets, are compared with a slow model of the rules above.
 - The tables of a curve's points and a map's cells: that every change is shown, under the right image, with the right scaling and `decimals`, and with its own breakpoints from that image.
