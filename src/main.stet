@@ -4,8 +4,8 @@ import io
 import smtp
 import system
 import comparing/comparison { Comparison }
+import decoding/file_format
 import decoding/images { Images }
-import decoding/record_file
 import decoding/span
 import layout/report { ImageNames }
 import mailing/delivery { Delivery, Mailer }
@@ -150,7 +150,7 @@ fn read_table(file: cli.File) -> SymbolTable {
 
 fn read_image(file: cli.File) -> List<u8> {
   contents = io.read(file.path()) catch e { fail Failure.refused("{e}") }
-  if record_file.format_of(contents) is some(format) {
+  if file_format.format_of(contents) is some(format) {
     advice = "Convert it first, as objcopy -O binary does"
     fail Failure.refused("{file.text()} is {format.title}, and not raw bytes. {advice}")
   }

@@ -717,13 +717,13 @@ test "a file is refused just if more than half of it is whole records, apart fro
   }
 
   title = pieces.first_where(piece => piece.is_whole)?.style.title()
-  expect record_file.format_of(file)?.title == if in_records > others { title } else { none }
+  expect file_format.format_of(file)?.title == if in_records > others { title } else { none }
   if in_records <= others { return }
 
   file.grow_by(in_records - others - 1, 0x90)
-  expect record_file.format_of(file)?.title == title
+  expect file_format.format_of(file)?.title == title
   file.push(0x90)
-  expect record_file.format_of(file) is none
+  expect file_format.format_of(file) is none
 }
 
 test "a report that can't be written has its own exit code" with scenarios {
