@@ -785,6 +785,47 @@ test "when a breakpoint moves, each owner who uses it is mailed once, or is name
   })
 }
 
+test "images of different sizes are warned of in the report, in the mail and on standard error"
+    with scenarios {
+  warning = "The images differ in size, so check that both start at 0x00008000.\n"
+  start = """
+    Calibration changes
+      before  old.bin  3 bytes
+      after   new.bin  5 bytes
+    1 symbol and 1 unmapped region changed.
+    {warning}
+    == ann@example.com: 1 changed symbol ==
+
+    idle_speed: scalar, u8, at 0x00008000
+      800 -> 850 rpm
+
+    == Unmapped: 2 changed bytes that no symbol describes ==
+
+    0x00008003-0x00008004: 2 bytes
+
+    """
+  stdout = "{start}  (past the end) -> 63 64\n"
+  with_tool(() => {
+    write_file("old.bin", "Pab")
+    write_file("new.bin", "Uabcd")
+    write_file(
+      "symbols.csv",
+      "{symbols_csv.lines()[0]}\nidle_speed,0x8000,u8,,10,,rpm,,ann@example.com\n",
+    )
+    expect run_command("{compare_only} --base 0x8000")
+      == CommandResult { stdout, stderr: "calexplain: {warning}" }
+
+    since = checkpoint()
+    expect run_command("{compare_and_mail} --base 32768") == CommandResult {
+      stdout,
+      stderr: "calexplain: {warning}calexplain: mailed ann@example.com\n",
+    }
+
+    [to_ann] = since.outgoing_calls("MAIL ann@example.com") else panic("Ann gets one mail")
+    expect to_ann.contains(start)
+  })
+}
+
 test "after a rebuild, the report has every unmapped byte and a mail only counts them"
     with scenarios {
   with_tool(() => {
