@@ -101,6 +101,17 @@ fn run(options: Options) -> List<Delivery> {
     last compare_files returned found and identical(mailed, found)
   }
 
+  // No report on images of different sizes lacks the warning, and standard error has had it first.
+  claim before write_report(_, text) {
+    last compare_files returned found and report.warns_if_sizes_differ(text, found.images)
+  }
+
+  claim before write_report(_, _) {
+    last compare_files returned found
+      and (found.images.before.size == found.images.after.size
+        or any log(message) returned _ { report.warns_if_sizes_differ(message, found.images) })
+  }
+
   // The owners are mailed in one pass, whose outcomes are passed on.
   claim Mailer.mail_owners.calls.size <= 1
   claim succeeds == write_report returned _

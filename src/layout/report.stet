@@ -12,6 +12,14 @@ import ./text_table { indented_table }
 // What the two images are called.
 pub data ImageNames { before: Text, after: Text }
 
+// Whoever reads about images of different sizes has to be told that one may be shifted.
+pub spec fn warns_if_sizes_differ(text: [u8], images: Images) -> Bool {
+  images.before.size == images.after.size
+    or text.contains(
+      "The images differ in size, so check that both start at " + address_text(images.base) + "."
+    )
+}
+
 pub fn full_report(comparison: Comparison, names: ImageNames) -> Text {
   // After the summary, each owner has one section. The unmapped regions come last.
   spec owner_sections =

@@ -68,6 +68,11 @@ pub fn Mailer.mail_owners(
     }
   }
 
+  // No mail about images of different sizes lacks the warning.
+  claim before mail.send(_, letter, _) {
+    report.warns_if_sizes_differ(letter.text, comparison.images)
+  }
+
   // Nobody is mailed twice.
   claim never uses network except [mail.send]
   claim before mail.send(_, letter, _) {
