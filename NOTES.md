@@ -19,12 +19,13 @@
 13. `decimals` never changes which symbols are reported, who's mailed, or what the excerpts hold.
 14. A table with no `decimals` shows every integer's physical value exactly.
 15. An image saved as Intel HEX or S-records is never decoded as raw bytes, whatever its line ends.
+16. Nobody gets a report on images of different sizes without the warning.
 
 ## Other rules
 - Of the bytes that no symbol describes, only the changed ones are unmapped.
 - If no symbol changed, nobody is mailed, even if unmapped bytes did. Unless `--no-mail` was given, standard error says so. The exit code is 0.
 - An owner's address outside ASCII, such as jörg@example.de, gets the whole table refused, even with `--no-mail`.
-- The images may differ in size. A byte that only one has is a changed, unmapped byte.
+- The images may differ in size. A byte that only one has is a changed, unmapped byte. Standard error has the warning just before the report is written, so a run that's refused doesn't give it.
 - Images are raw bytes and the table is CSV. A record's checksum isn't checked, and an S-record's size byte is at least 3. If a file meets several of README.md's tests for a format, the first of them names it.
 - A symbol that doesn't fit in both images is refused, since the table or `--base` is then wrong.
 - "Changed" goes by the bytes, so one NaN to another is a change, and so is 0 to -0. They're shown as `NaN(0xffffffff)` and `0(-0)`, where the number before `(-0)` is the offset. The same goes for a breakpoint that has "moved".

@@ -66,7 +66,11 @@ Images are raw bytes. If their first byte isn't at address 0, give its address, 
 - Intel HEX or S-records, as UTF-8 text with no zero byte in which some line is a whole record. A line ends with LF, CR or both.
 - Intel HEX or S-records, as any file in which more than half of the bytes other than 00 and ff are in whole records. A record is as long as its size byte says, and needs no line end. The first one gives the format.
 
-Convert such a file first, as in `objcopy -I ihex -O binary rev_a.hex rev_a.bin`.
+Convert such a file first, as in `objcopy -I ihex -O binary rev_a.hex rev_a.bin`. Converting starts each image at its own lowest record, so if only one revision has a record below the others, its whole image is shifted and its values are wrong. When the images differ in size, the report, every mail and standard error warn of that, with the base address:
+
+    The images differ in size, so check that both start at 0x00008000.
+
+The exit code is the same. A shift goes unnoticed if the sizes are equal.
 
 | Exit code | Meaning |
 |-|-|
@@ -131,11 +135,13 @@ The report, up to the text that's handed over to be written:
 - Two e-mail addresses count as one owner if and only if they differ in nothing but case.
 - It lists each unmapped region once, by address and size, with all of its bytes in both images.
 - Its summary says that the images are identical if and only if no byte changed.
+- If the images differ in size, it has the warning, with the base address. The warning has been logged by then too.
 
 What a curve's or a map's entry shows after its name is only tested, in the report and in the mails. That includes an axis's entry. Some of the steps are proved, such as pairing a curve's value with its breakpoint from the same image, but not that the entry is put together from them correctly.
 
 The mails, up to the call of the mail library:
 - A mail is addressed to one owner. Its plain text has one entry for each of their changed symbols and for nobody else's.
+- If the images differ in size, that text has the warning.
 - If any unmapped bytes changed, that text says how many. With up to 1,000 it lists every region, and with more it gives the count of regions and the first and last address.
 - Both hex excerpts are attached. Each has all of its image's bytes for those symbols and for any regions that are listed, and no others. So it never has more than 1,000 unmapped bytes.
 - Nothing is mailed with `--no-mail`, or before the report has been written.

@@ -124,6 +124,7 @@ fn run(options: Options) -> List<Delivery> {
   chosen_mailer = if options.no_mail { none } else { some(set_up_mail(options)) }
   compared = compare_files(options)
   names = ImageNames { before: options.before.text(), after: options.after.text() }
+  if report.size_warning(compared.images) is some(warning) { log(warning) }
   write_report(options.out?.path(), report.full_report(compared, names))
 
   mailer = chosen_mailer else return []

@@ -869,7 +869,10 @@ test "nobody is mailed without a written report and a changed symbol" with scena
     write_file("new.bin", old_image + [0])
     only_unmapped = run_command(compare_and_mail)
     expect only_unmapped.exit_code == 0 and only_unmapped.stdout.contains("0x00000008: 1 byte")
-    expect only_unmapped.stderr == "calexplain: no symbol changed, so nobody was mailed\n"
+    expect only_unmapped.stderr.lines() == [
+      "calexplain: The images differ in size, so check that both start at 0x00000000.",
+      "calexplain: no symbol changed, so nobody was mailed",
+    ]
     expect since.outgoing_calls("MAIL").is_empty()
   })
 }

@@ -20,6 +20,15 @@ pub spec fn warns_if_sizes_differ(text: [u8], images: Images) -> Bool {
     )
 }
 
+// A converter starts each image at its own lowest record, so one that gained a record is shifted.
+// The bytes can't show that, but the sizes may.
+pub fn size_warning(images: Images) -> Text? {
+  claim (result is none) == (images.before.size == images.after.size)
+
+  if images.before.size == images.after.size { return none }
+  "The images differ in size, so check that both start at {address_text(images.base)}."
+}
+
 pub fn full_report(comparison: Comparison, names: ImageNames) -> Text {
   // After the summary, each owner has one section. The unmapped regions come last.
   spec owner_sections =
@@ -115,7 +124,10 @@ fn too_many_line(regions: [Span]) -> Text {
 }
 
 fn summary(comparison: Comparison, names: ImageNames) -> Text {
-  claim result.ends_with("The images are identical.\n")
+  // It ends with the verdict, and then any warning.
+  spec ending = if size_warning(comparison.images) is some(line) { line + "\n" } else { "" }
+  claim result.ends_with(ending)
+  claim result.ends_with("The images are identical.\n" + ending)
     == (comparison.changed.is_empty() and comparison.unmapped.is_empty())
 
   images = indented_table(
@@ -130,7 +142,8 @@ fn summary(comparison: Comparison, names: ImageNames) -> Text {
     "{symbols} and {regions} changed."
   }
 
-  "Calibration changes\n{images}{verdict}\n"
+  warning = if size_warning(comparison.images) is some(line) { "{line}\n" } else { "" }
+  "Calibration changes\n{images}{verdict}\n{warning}"
 }
 
 fn image_row(comparison: Comparison, side: Side, name: Str) -> List<Text> {

@@ -22,6 +22,7 @@ test "symbols are grouped by owner, and unmapped regions come last" {
       before  old.bin   7 bytes
       after   new.bin  14 bytes
     3 symbols and 2 unmapped regions changed.
+    The images differ in size, so check that both start at 0x00000010.
 
     == bo@example.com: 2 changed symbols ==
 

@@ -37,6 +37,7 @@ test "a mail has its owner's changed symbols and the unmapped regions" {
       before  old.bin  21 bytes
       after   new.bin  22 bytes
     2 symbols and 1 unmapped region changed.
+    The images differ in size, so check that both start at 0x00000100.
 
     == ann@example.com: 1 changed symbol ==
 
