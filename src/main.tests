@@ -167,6 +167,40 @@ test "a moved breakpoint changes each symbol that uses it, under its own owner" 
   with_tool(() => { expect report_of(before, after, symbols) == expected })
 }
 
+test "a heading with a space still names its column" with scenarios {
+  symbols = """
+    name,address,type,order,factor,offset,units,axes,owner,Row Axis,note
+    speed,0x0,u8,,100,-3200,rpm,4,ann@example.com,,"Shared by boost, spark and fuel.
+    Ask first."
+    boost_limit,0x4,u8,,2,,kPa,4,cy@example.com,speed,
+    """
+  expected = """
+    Calibration changes
+      before  old.bin  40 bytes
+      after   new.bin  40 bytes
+    2 symbols and 0 unmapped regions changed.
+
+    == ann@example.com: 1 changed symbol ==
+
+    speed: curve, u8, at 0x00000000-0x00000003
+      axis of 1 symbol
+      1 of 4 points changed, in rpm
+      point  before  after
+        [2]    3000   3200
+
+    == cy@example.com: 1 changed symbol ==
+
+    boost_limit: curve, u8, at 0x00000004-0x00000007
+      points by speed, in rpm: 1 of 4 breakpoints moved
+        [2] 3000 -> 3200
+      0 of 4 points changed
+
+    """
+  before = "*4>HKPZd end of file is :00000001FF here"
+  after = "*4@HKPZd end of file is :00000001FF here"
+  with_tool(() => { expect report_of(before, after, symbols) == expected })
+}
+
 test "a map may have one axis twice, or only one" with scenarios {
   symbols = """
     name,address,type,order,factor,offset,units,axes,owner,row_axis,column_axis
