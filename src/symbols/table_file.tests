@@ -73,6 +73,56 @@ test "a column that's used can't be there twice" (position: u8, column: Column) 
   ])) fails TableError.repeated_column(_)
 }
 
+// How one letter of a heading is written.
+table Letter | is_capital: Bool | after: Str {
+  small      | false            | ""
+  capital    | true             | ""
+  spaced     | false            | " "
+  hyphened   | true             | "-"
+  scored     | false            | "_"
+  all_three  | true             | "_ -"
+}
+
+fn spelled(column: Column, spelling: [Letter; 10]) -> Text {
+  var heading = ""
+  for at, byte in column.name.replace("_", "").bytes {
+    heading.push_char(Char(if spelling[at].is_capital { byte.upper_ascii() } else { byte }))
+    heading.add(spelling[at].after)
+  }
+
+  heading
+}
+
+// These use every column, in the order of `Column.all`.
+const full_rows = """
+  spark,0x20,i16,big,0.25,-10,deg,3x4,bo@example.com,load,speed,2
+  load,0,u8,,,,,3,ann@example.com,,,
+  speed,3,u8,,,,,4,ann@example.com,,,
+  """
+
+test "case, spaces, hyphens and underscores make no difference to a heading" (
+  spellings: [[Letter; 10]; 12],
+) {
+  headings = Column.all.map(column => spelled(column, spellings[Int(column)]))
+  [_, _, spark] =
+    parse("{headings.join(",")}\n{full_rows}").symbols else panic("there are three rows")
+  expect (spark.name, spark.address, spark.shape, spark.units) == ("spark", 0x20, :map(3, 4), "deg")
+  expect spark.encoding == Encoding { element: :i16, order: :big }
+  expect spark.scaling.physical_text(:signed(6)) == "-8.5"
+  expect spark.owner.as_str() == "bo@example.com"
+  expect spark.row_axis == "load" and spark.column_axis == "speed" and spark.decimals == 2
+}
+
+test "two headings that match one column are refused" (column: Column, spelling: [Letter; 10]) {
+  text = "{spelled(column, spelling)},{Column.all.map(other => other.name).join(",")}"
+  expect refusal_of(text) == "the header has more than one column called {column.name}"
+}
+
+test "a misspelled heading is ignored" {
+  heading = each("row_axes", "row.axis", "row", "rowaxis2", "-")
+  expect parse("{heading},{header}speed,{spark_row}").symbols[0].row_axis is none
+}
+
 test "the header may have either axis's column without the other" {
   direction = each(Direction.all)
   symbol_table = parse(
@@ -119,10 +169,12 @@ test "any other decimals is refused, even for a float" {
 
 expect parse(header + spark_row).symbols[0].decimals is none
 
-fn refusal(rows: Str) -> Text {
-  _ = parse(header + rows) catch e { return "{e}" }
+fn refusal_of(text: Str) -> Text {
+  _ = parse(text) catch e { return "{e}" }
   "accepted"
 }
+
+fn refusal(rows: Str) -> Text { refusal_of(header + rows) }
 
 test refusal {
   ""                                         => "accepted"
