@@ -30,6 +30,7 @@
 - A symbol that doesn't fit in both images is refused, since the table or `--base` is then wrong.
 - "Changed" goes by the bytes, so one NaN to another is a change, and so is 0 to -0. They're shown as `NaN(0xffffffff)` and `0(-0)`, where the number before `(-0)` is the offset. The same goes for a breakpoint that has "moved".
 - Points, rows and columns go by their numbers, from 0, and by their breakpoints too if they have an axis.
+- The spaces and hyphens that a heading may have are ASCII's. One with a no-break space, or with a tab or a line break between its words, matches no column.
 - An axis's name has to match in case. Spaces around it are ignored, as in every cell.
 - If several axes are wrong, the refusal names the first by its symbol's address, rows before columns. An overlap is named before any of them.
 - An axis may rise or fall. It's only said to be out of order in its own entry, so nothing is said of one that didn't change. It makes no difference to the exit code.

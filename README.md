@@ -80,7 +80,9 @@ The exit code is the same. A shift goes unnoticed if the sizes are equal.
 | 3 | The report couldn't be written. Nothing was sent |
 
 ## The symbol table
-It's a CSV file in UTF-8, like example/symbols.csv. The header has to name each of these columns once, in any order, but it may leave out `row_axis`, `column_axis` and `decimals`. Other columns are ignored.
+It's a CSV file in UTF-8, like example/symbols.csv. The header has to name each of these columns once, in any order, but it may leave out `row_axis`, `column_axis` and `decimals`. Headings are matched ignoring case, spaces, hyphens and underscores, so `row axis`, `Row-Axis` and `RowAxis` are all `row_axis`, and two that match one column are refused.
+
+Other columns are ignored, and that includes a misspelled one. With `row_axes` for `row_axis`, no symbol has a row axis, and nothing warns you.
 
 | Column | What it holds |
 |-|-|

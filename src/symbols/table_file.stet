@@ -29,6 +29,16 @@ pub table Column | expected: Str {
 // The header has to name all the others, or a misspelled `factor` would quietly mean 1.
 fn Column.is_optional(self) -> Bool { self is :row_axis | :column_axis | :decimals }
 
+// Returns none for a column that's ignored.
+fn column_of(heading: Str) -> Column? {
+  key = heading_key(heading)
+  Column.all.first_where(column => heading_key(column.name) == key)
+}
+
+fn heading_key(heading: Str) -> Text {
+  heading.trim().lower_ascii().replace(" ", "").replace("-", "").replace("_", "")
+}
+
 pub type TableError =
   | missing_column(Column)
   | repeated_column(Column)
@@ -50,9 +60,9 @@ pub TableError is Shown {
 pub fn parse(text: Str) -> SymbolTable fails TableError | csv.ParseError | Overlap | BadAxis {
   // A named reader would refuse any heading that's repeated, even over columns that are ignored.
   var reader = csv.reader(text, ',')
-  headings = if reader.next() { reader.row.map(cell => cell.trim().lower_ascii()) } else { [] }
+  columns = if reader.next() { reader.row.map(heading => column_of(heading)) } else { [] }
   for column in Column.all {
-    count = headings.count(heading => heading == column.name)
+    count = columns.count(found => found == column)
     if count == 0 and not column.is_optional() { fail TableError.missing_column(column) }
     if count > 1 { fail TableError.repeated_column(column) }
   }
@@ -64,11 +74,11 @@ pub fn parse(text: Str) -> SymbolTable fails TableError | csv.ParseError | Overl
     // Spreadsheets write these.
     if reader.row.all(text_in_cell => text_in_cell.is_blank()) { continue }
 
-    if reader.row.size != headings.size {
+    if reader.row.size != columns.size {
       fail csv.ParseError { line: reader.line, kind: :wrong_cell_count }
     }
 
-    symbol = read_symbol(Row { line: reader.line, headings, cells: reader.row })
+    symbol = read_symbol(Row { line: reader.line, columns, cells: reader.row })
     if names.has(symbol.name) { fail TableError.repeated_name(reader.line, symbol.name) }
     names.add(symbol.name)
     symbols.push(symbol)
@@ -77,7 +87,7 @@ pub fn parse(text: Str) -> SymbolTable fails TableError | csv.ParseError | Overl
   SymbolTable.of(symbols)
 }
 
-type Row { line: Int, headings: [Text], cells: [Text] }
+type Row { line: Int, columns: [Column?], cells: [Text] }
 
 fn read_symbol(row: Row) -> Symbol {
   name = read_cell(row, :name, text => if text.is_empty() { none } else { printable(text) })
@@ -104,12 +114,12 @@ fn read_decimals(row: Row) -> Decimals? {
 
 // Returns none if the cell is blank, or the header leaves its column out.
 fn optional_cell(row: Row, column: Column) -> Text? {
-  text = row.cells[try row.headings.find(column.name)].trim()
+  text = row.cells[try row.columns.find(column)].trim()
   if text.is_empty() { none } else { text }
 }
 
 fn read_cell<T: Owned>(row: Row, column: Column, convert: fn(Str) -> T?) -> T {
-  at = row.headings.find(column.name) else panic("the header was checked")
+  at = row.columns.find(column) else panic("the header was checked")
   text = row.cells[at].trim()
   convert(text) else fail TableError.bad_cell(row.line, column, text)
 }
