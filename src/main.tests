@@ -583,6 +583,22 @@ test "a wrong decimals is refused by its line and column" with scenarios {
   })
 }
 
+test "ditto marks that swallow a row are refused by the line where they start" with scenarios {
+  symbols = """
+    name,address,type,order,factor,offset,units,axes,owner,note
+    idle_speed,0x0,u8,,10,,rpm,,ann@example.com,see the plan
+    boost_limit,0x1,u8,,2,,kPa,,cy@example.com,"
+    throttle_limit,0x2,u8,,,,%,,cy@example.com,"
+
+    """
+  with_tool(() => {
+    write_file("symbols.csv", symbols)
+    expect run_command(compare_and_mail) == refused(
+      "symbols.csv: line 3: a cell runs over several lines, and seems to hold another row. A stray quote may be the cause"
+    )
+  })
+}
+
 test "inputs that don't go together are refused" with scenarios {
   with_tool(() => {
     expect run_command("{compare_only} --base 0x1") == refused(
