@@ -1,6 +1,7 @@
 # Notes
 
 ## Open questions about the spec
+- **Is it right to refuse more tables than the count of commas does?** With ditto marks in several columns, or in the header, a row can be swallowed though no one cell has the header's count of commas. That breaks rule 17, so README.md's second test refuses those too. Neither test can tell a swallowed row that's itself malformed, as by a missing cell, from a note that quotes a row. Refusing every line break in a cell would close that gap, at the cost of notes of several lines.
 - **May `decimals` show two different stored values alike?** With 2 places, a change from 1.001 to 1.004 would read `1.00 -> 1.00`, which breaks rule 6. So rule 6 wins: just the values that would look alike get more places, as in `1.001 -> 1.004`, and their points don't line up with the rest of a grid. That includes two different cells of one grid, even if neither changed. If rule 6 need only cover one element's before and after, those could stay rounded.
 
 ## Rules that must always hold
@@ -20,6 +21,7 @@
 14. A table with no `decimals` shows every integer's physical value exactly.
 15. An image saved as Intel HEX or S-records is never decoded as raw bytes, whatever its line ends.
 16. Nobody gets a report on images of different sizes without the warning.
+17. Stray quotes never silently lose me a row.
 
 ## Other rules
 - Of the bytes that no symbol describes, only the changed ones are unmapped.

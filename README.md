@@ -84,6 +84,10 @@ It's a CSV file in UTF-8, like example/symbols.csv. The header has to name each 
 
 Other columns are ignored, and that includes a misspelled one. With `row_axes` for `row_axis`, no symbol has a row axis, and nothing warns you.
 
+A note in quotes may have several lines. But two stray quotes, such as ditto marks, make one cell of the rows between them. So the table is refused, by the line where the row starts, if:
+- Any cell, even a heading or an ignored one, holds a line break and at least as many commas as separate the header's cells.
+- A row has two lines that would each pass for a symbol's row without their quotes, with a cell for every column and an address in its place. The header can't run on to even one such line.
+
 | Column | What it holds |
 |-|-|
 | name | A name that no other symbol has |
@@ -152,7 +156,7 @@ The mails, up to the call of the mail library:
 - A run that gets as far as mailing exits with 0 if every owner of a changed symbol counts as mailed, and with 1 if not.
 
 ## What's only tested
-- Reading the options, the images and the CSV, including which image is taken as before and which as after, and that Intel HEX, S-records and ELF are refused.
+- Reading the options, the images and the CSV, including which image is taken as before and which as after, that Intel HEX, S-records and ELF are refused, how headings are matched, and that stray quotes don't lose a row.
 - Writing the report, including that a failure never leaves part of one in the file.
 - Scaling to physical values and writing them as numbers, including rounding to `decimals`, that different values are never shown alike, and that a float's number gives the stored value when it's entered again. Every f16, and drawn floats and integers with drawn factors and offsets, are compared with a slow model of the rules above.
 - The tables of a curve's points and a map's cells: that every change is shown, under the right image, with the right scaling and `decimals`, and with its own breakpoints from that image.

@@ -42,6 +42,7 @@ fn heading_key(heading: Str) -> Text {
 pub type TableError =
   | missing_column(Column)
   | repeated_column(Column)
+  | swallowed_row(line: Int)
   | bad_cell(line: Int, column: Column, found: Text)
   | repeated_name(line: Int, name: Text)
 
@@ -50,6 +51,7 @@ pub TableError is Shown {
     match self {
       :missing_column(column) => "the header has no column called {column.name}"
       :repeated_column(column) => "the header has more than one column called {column.name}"
+      :swallowed_row(line) => "line {line}: a cell runs over several lines, and seems to hold another row. A stray quote may be the cause"
       :bad_cell(line, column, found) =>
         "line {line}: {column.name} should be {column.expected}, but is \"{found}\""
       :repeated_name(line, name) => "line {line}: there's already a symbol called {name}"
@@ -61,6 +63,10 @@ pub fn parse(text: Str) -> SymbolTable fails TableError | csv.ParseError | Overl
   // A named reader would refuse any heading that's repeated, even over columns that are ignored.
   var reader = csv.reader(text, ',')
   columns = if reader.next() { reader.row.map(heading => column_of(heading)) } else { [] }
+  if swallows_a_row(Row { line: reader.line, columns, cells: reader.row }, is_header: true) {
+    fail TableError.swallowed_row(reader.line)
+  }
+
   for column in Column.all {
     count = columns.count(found => found == column)
     if count == 0 and not column.is_optional() { fail TableError.missing_column(column) }
@@ -74,11 +80,13 @@ pub fn parse(text: Str) -> SymbolTable fails TableError | csv.ParseError | Overl
     // Spreadsheets write these.
     if reader.row.all(text_in_cell => text_in_cell.is_blank()) { continue }
 
+    row = Row { line: reader.line, columns, cells: reader.row }
+    if swallows_a_row(row, is_header: false) { fail TableError.swallowed_row(row.line) }
     if reader.row.size != columns.size {
       fail csv.ParseError { line: reader.line, kind: :wrong_cell_count }
     }
 
-    symbol = read_symbol(Row { line: reader.line, columns, cells: reader.row })
+    symbol = read_symbol(row)
     if names.has(symbol.name) { fail TableError.repeated_name(reader.line, symbol.name) }
     names.add(symbol.name)
     symbols.push(symbol)
@@ -88,6 +96,32 @@ pub fn parse(text: Str) -> SymbolTable fails TableError | csv.ParseError | Overl
 }
 
 type Row { line: Int, columns: [Column?], cells: [Text] }
+
+// Two stray quotes make one cell of all that's between them, and that's valid CSV.
+fn swallows_a_row(row: Row, is_header: Bool) -> Bool {
+  if not row.cells.any(has_line_break) { return false }
+  if row.cells.any(cell => has_line_break(cell) and cell.count(",") >= row.columns.size - 1) {
+    return true
+  }
+
+  // More quotes can share a row's commas among several cells. So look at its lines without them.
+  lines = row.cells.join(",").lines().map(line => line.split(',').map(cell => copy cell.trim()))
+  if is_header {
+    // What a header swallows makes it wider, so its first line tells how wide a row is.
+    width = max(lines[0].size, row.columns.count(column => column is not none))
+    lines[1..].any(cells => cells.size >= width and has_address(row, cells))
+  } else {
+    lines.count(cells => cells.size >= row.columns.size and has_address(row, cells)) > 1
+  }
+}
+
+fn has_address(row: Row, cells: [Text]) -> Bool {
+  row.columns.find(:address) is some(at)
+    and cells.get(at) is some(cell)
+    and span.parse_address(cell) is not none
+}
+
+fn has_line_break(cell: Str) -> Bool { cell.has('\n') or cell.has('\r') }
 
 fn read_symbol(row: Row) -> Symbol {
   name = read_cell(row, :name, text => if text.is_empty() { none } else { printable(text) })

@@ -294,3 +294,20 @@ test "a cell is refused just if it has a line break and as many commas as the he
     expect answer == "accepted"
   }
 }
+
+test "a row is refused if its commas are shared among cells, or it widens the header" {
+  shared = table_with(plain_cells(0) + ["x", "a@b.c", "\"", "z", "x", "\"", "\"", "\""])
+  expect parse(shared) fails TableError.swallowed_row(2)
+  widened = table_with(["x", "owner", "\"", "z", "\"", "a@b.c", "y", "z"])
+  expect parse(widened) fails TableError.swallowed_row(1)
+}
+
+test "a note may quote a row that has fewer cells than the header" {
+  text = header.replace("\n", ",note\n") + "{spark_row},\"It was:\n{spark_row}\""
+  expect parse(text).symbols.size == 1
+}
+
+test "a heading with commas and numbers isn't a row" {
+  cells: List<Text> = ["\"1, 2, 3\"", "owner", "y", "\"a\nb\"", "x", "a@b.c", "y", "z"]
+  expect parse(table_with(cells)).symbols.size == 1
+}
