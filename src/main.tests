@@ -599,6 +599,35 @@ test "ditto marks that swallow a row are refused by the line where they start" w
   })
 }
 
+test "an option with a value can't be given twice, however it's spelled" with scenarios {
+  (name, value, spellings) = each(
+    ("--symbols", "symbols.csv", ["--symbols ", "--symbols=", "-s ", "-s"][..]),
+    ("--out", "report.txt", ["--out ", "--out=", "-o ", "-o"][..]),
+    ("--base", "0", ["--base ", "--base="][..]),
+    ("--from", "tool@example.com", ["--from ", "--from="][..]),
+  )
+  (first, second) = (spellings[each(0..spellings.size)], spellings[each(0..spellings.size)])
+  others = ["--symbols symbols.csv", "--out report.txt", "--from tool@example.com"].filter(
+    option => not option.starts_with(name)
+  )
+  with_tool(() => {
+    since = checkpoint()
+    expect run_command("old.bin new.bin {first}{value} {others.join(" ")} {second}{value}")
+      == refused("{name} was given twice (see --help)")
+    expect read_file("report.txt") is none and since.outgoing_calls("MAIL").is_empty()
+  })
+}
+
+test "a second table is refused, but a flag may be repeated" with scenarios {
+  with_tool(() => {
+    write_file("more.csv", "{symbols_csv.lines()[0]}\nboost_limit,0x6,u8,,2,,kPa,,cy@example.com\n")
+    expect run_command("{compare_only} --symbols more.csv")
+      == refused("--symbols was given twice (see --help)")
+    expect run_command("{compare_only} --no-mail --no-tls --no-tls")
+      == CommandResult { stdout: expected_report }
+  })
+}
+
 test "inputs that don't go together are refused" with scenarios {
   with_tool(() => {
     expect run_command("{compare_only} --base 0x1") == refused(
