@@ -44,5 +44,6 @@
 - An excerpt has all the bytes of the owner's changed symbols, however large they are, and even if only their axis moved. It has an axis's bytes only for the axis's owner. Only unmapped bytes count toward the 1,000.
 - Each mail is tried once. One that's refused doesn't stop the others, but a relay that's down or refuses the login does. Running the command again mails every owner again.
 - A run that's interrupted has named the owners who were mailed so far, and says nothing of the rest. The mail that was on its way may have arrived.
+- An option with a value is refused the second time even if the value is the same. `--no-mail` and `--no-tls` may be repeated.
 - `--out` can't name one of the inputs.
 - An address is below 2^56, an axis has at most 100,000,000 points, and an exponent in a factor or an offset is within ±400.

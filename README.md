@@ -72,6 +72,8 @@ Convert such a file first, as in `objcopy -I ihex -O binary rev_a.hex rev_a.bin`
 
 The exit code is the same. A shift goes unnoticed if the sizes are equal.
 
+An option that takes a value is refused if it's given twice, in either spelling, so a run has one table.
+
 | Exit code | Meaning |
 |-|-|
 | 0 | The report was written and any mail was sent, whether or not anything changed |

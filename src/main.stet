@@ -59,7 +59,7 @@ fn main() -> u8 {
 
   claim never uses network except [run]
 
-  options = cli.read<Options>("calexplain") catch e { return cli.report(e) }
+  options = cli.read<Options>("calexplain", reject_repeats: true) catch e { return cli.report(e) }
   deliveries = run(options) catch failure {
     return match failure {
       :refused(message) => complain(2, message)
