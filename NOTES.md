@@ -2,7 +2,6 @@
 
 ## Open questions about the spec
 - **Is it right to refuse more tables than the count of commas does?** With ditto marks in several columns, or in the header, a row can be swallowed though no one cell has the header's count of commas. That breaks rule 17, so README.md's second test refuses those too. Neither test can tell a swallowed row that's itself malformed, as by a missing cell, from a note that quotes a row. Refusing every line break in a cell would close that gap, at the cost of notes of several lines.
-- **May `decimals` show two different stored values alike?** With 2 places, a change from 1.001 to 1.004 would read `1.00 -> 1.00`, which breaks rule 6. So rule 6 wins: just the values that would look alike get more places, as in `1.001 -> 1.004`, and their points don't line up with the rest of a grid. That includes two different cells of one grid, even if neither changed. If rule 6 need only cover one element's before and after, those could stay rounded.
 
 ## Rules that must always hold
 1. A symbol has changed if one of its own bytes did, or a breakpoint of one of its axes moved. A changed symbol is reported once, however much changed, and an unchanged one isn't reported.
@@ -22,6 +21,7 @@
 15. An image saved as Intel HEX or S-records is never decoded as raw bytes, whatever its line ends.
 16. Nobody gets a report on images of different sizes without the warning.
 17. Stray quotes never silently lose me a row.
+18. Different values in one entry never look alike, even unchanged ones, whatever their `decimals`.
 
 ## Other rules
 - Of the bytes that no symbol describes, only the changed ones are unmapped.
@@ -37,7 +37,7 @@
 - If several axes are wrong, the refusal names the first by its symbol's address, rows before columns. An overlap is named before any of them.
 - An axis may rise or fall. It's only said to be out of order in its own entry, so nothing is said of one that didn't change. It makes no difference to the exit code.
 - A curve lists only its changed points. A grid shows the rows and columns that have a change and their neighbors, in blocks of eight columns. A gap inside a block is marked `..`, and elsewhere only the numbers show it. A moved breakpoint doesn't add a point, a row or a column.
-- For rule 6, a symbol's rounded values are compared with the others that its entry shows, from both images. An axis's are compared with all of its breakpoints, shown or not, so that a breakpoint reads the same in every entry. Values in different reports aren't compared.
+- For rules 6 and 18, a symbol's rounded values are compared with the others that its entry shows, from both images. An axis's are compared with all of its breakpoints, shown or not, so that a breakpoint reads the same in every entry. Values in different reports aren't compared. Those that get more places don't line up with the rest of a grid.
 - An axis is out of order by its exact values, whatever its `decimals`.
 - A `decimals` cell may have leading zeros, as in `02`, but no sign.
 - Owners' addresses that differ only in case are one owner. Owners come in the order of their first changed symbol's address.

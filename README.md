@@ -106,7 +106,7 @@ A note in quotes may have several lines. But two stray quotes, such as ditto mar
 An integer's physical value is exact if its `decimals` is blank. Otherwise it's rounded once to that many places, so with 3, the example's 40.33355712890625 is 40.334:
 - With 2 places, 1.005 is `1.01` and -1.005 is `-1.01`, since a tie goes away from zero. 14 is `14.00`, and -0.004 is `0.00`. With 0 places there's no point.
 - A breakpoint goes by its axis's own `decimals`, wherever it's shown.
-- Rounding never hides a difference. If two different values in a symbol's entry, or two different breakpoints of an axis, would look alike, just those get more places: as many as reach the factor's first digit that isn't 0. So with 2 places and a factor of 0.001, you see `1.001 -> 1.004` and never `1.00 -> 1.00`.
+- Rounding never hides a difference. If two different values in a symbol's entry, or two different breakpoints of an axis, would look alike, even if neither changed, just those get more places: as many as reach the factor's first digit that isn't 0. So with 2 places and a factor of 0.001, you see `1.001 -> 1.004` and never `1.00 -> 1.00`.
 
 A float's `decimals` is checked, but makes no difference. A finite float that isn't zero is shown like this:
 - Its exact physical value is the stored value, exactly, times the factor, plus the offset.

@@ -509,6 +509,31 @@ test "a curve's breakpoints go by their axis's decimals" with scenarios {
   })
 }
 
+test "a breakpoint that would look like another gets more places, though neither moved"
+    with scenarios {
+  symbols = """
+    name,address,type,order,factor,offset,units,axes,owner,row_axis,decimals
+    lambda_axis,0x0,u8,,0.01,,,3,ann@example.com,,1
+    trim,0x3,u8,,,,%,3,bo@example.com,lambda_axis,
+    """
+  expected = """
+    Calibration changes
+      before  old.bin  6 bytes
+      after   new.bin  6 bytes
+    1 symbol and 0 unmapped regions changed.
+
+    == bo@example.com: 1 changed symbol ==
+
+    trim: curve, u8, at 0x00000003-0x00000005
+      points by lambda_axis
+      1 of 3 points changed, in %
+      point    at  before    at  after
+        [0]  1.01      50  1.01     51
+
+    """
+  with_tool(() => { expect report_of("efx222", "efx322", symbols) == expected })
+}
+
 test "a float's decimals make no difference" with scenarios {
   symbols = """
     name,address,type,order,factor,offset,units,axes,owner,decimals
