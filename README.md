@@ -143,7 +143,7 @@ The report, up to the text that's handed over to be written:
 - Two e-mail addresses count as one owner if and only if they differ in nothing but case.
 - It lists each unmapped region once, by address and size, with all of its bytes in both images.
 - Its summary says that the images are identical if and only if no byte changed.
-- If the images differ in size, it has the warning, with the base address. The warning has been logged by then too.
+- If the images differ in size, it has the warning, with the base address. That standard error has it too is only tested.
 
 What a curve's or a map's entry shows after its name is only tested, in the report and in the mails. That includes an axis's entry. Some of the steps are proved, such as pairing a curve's value with its breakpoint from the same image, but not that the entry is put together from them correctly.
 
@@ -166,7 +166,7 @@ The mails, up to the call of the mail library:
 - A mail's subject and its HTML copy, the wording of each owner's line on standard error, that an accepted mail does count as mailed, and recognizing `SMTP=log`.
 - Talking to the relay. test/mail.py and test/login.py use real SMTP servers on the same machine, with refusals, a 10 MB limit, TLS and a login.
 
-test/large.py runs two 16 MiB images with 50,000 symbols. It checks every changed value and unmapped byte against Python's decoding, and all twenty owners' mails as they arrive. test/axes.py runs 50,000 symbols that share 2,000 axes, many with `decimals`, and compares every entry with a model in Python.
+test/large.py runs two 16 MiB images with 50,000 symbols. It checks every changed value and unmapped byte against Python's decoding, and all twenty owners' mails as they arrive. It also has one of the images refused as Intel HEX. test/axes.py runs 50,000 symbols that share 2,000 axes, many with `decimals`, and compares every entry with a model in Python.
 
 ## What's checked at run time
 The limits on an address, an axis and an exponent are checked as they're read. Some indexes and sums, mostly in the layout, are checked as they're used, and a bug there would stop the program with exit code 101.

@@ -214,3 +214,16 @@ for section, (owner, symbols), (_, data) in zip(owner_sections, owned.items(), i
         ("before-hex.txt", excerpt(before, symbols)),
         ("after-hex.txt", excerpt(after, symbols)),
     ], owner
+
+# An image of that size is refused as Intel HEX, with CR or nothing after each record, or in UTF-16.
+records = []
+for at in range(0, IMAGE_SIZE, 128):
+    fields = struct.pack(">BHB", 128, at & 0xFFFF, 0) + after[at:at + 128]
+    records.append(f":{fields.hex()}{-sum(fields) & 0xFF:02x}")
+for line_end, encoding in [("\r", "ascii"), ("", "ascii"), ("\r\n", "utf-16")]:
+    Path("new.hex").write_bytes(line_end.join(records).encode(encoding))
+    ran = subprocess.run(
+        [os.environ["PROGRAM"], "old.bin", "new.hex", "-s", "symbols.csv", "--base", hex(BASE), "--no-mail"],
+        capture_output=True, text=True,
+    )
+    assert (ran.returncode, ran.stdout) == (2, "") and "new.hex is Intel HEX" in ran.stderr, ran.stderr
