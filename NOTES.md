@@ -2,6 +2,7 @@
 
 ## Open questions about the spec
 - **Is it right to refuse more tables than the count of commas does?** With ditto marks in several columns, or in the header, a row can be swallowed though no one cell has the header's count of commas. That breaks rule 17, so README.md's second test refuses those too. Neither test can tell a swallowed row that's itself malformed, as by a missing cell, from a note that quotes a row. Refusing every line break in a cell would close that gap, at the cost of notes of several lines.
+- **Should a record file that's mostly comment be refused?** If at least half of it is something other than records, it's only refused as UTF-8 text with a record on a line of its own. With no line ends, or with padding or Latin-1, it looks like firmware that has a few records, which has to stay raw. So rule 15 doesn't reach such a file.
 
 ## Rules that must always hold
 1. A symbol has changed if one of its own bytes did, or a breakpoint of one of its axes moved. A changed symbol is reported once, however much changed, and an unchanged one isn't reported.
