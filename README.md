@@ -59,6 +59,8 @@ Every mail also lists the unmapped regions, and its excerpts have their bytes. B
 
     Too many to mail: 232,525 regions within 0x00000002-0x0007189a. The report lists them all.
 
+An owner's own symbols have no size limit in a mail. If the relay refuses the mail, that owner is named as not mailed.
+
 The relay has to offer TLS, unless it's on this machine and you give `--no-tls`. If it needs a login, set `SMTP_LOGIN` to USER:PASSWORD@HOST.
 
 Images are raw bytes. If their first byte isn't at address 0, give its address, as in `--base 0x80000000`. These files are refused, and any other is taken as raw bytes:
@@ -66,7 +68,9 @@ Images are raw bytes. If their first byte isn't at address 0, give its address, 
 - Intel HEX or S-records, as UTF-8 text with no zero byte in which some line is a whole record. A line ends with LF, CR or both.
 - Intel HEX or S-records, as any file in which more than half of the bytes other than 00 and ff are in whole records. A record is as long as its size byte says, and needs no line end. The first one gives the format.
 
-Convert such a file first, as in `objcopy -I ihex -O binary rev_a.hex rev_a.bin`. Converting starts each image at its own lowest record, so if only one revision has a record below the others, its whole image is shifted and its values are wrong. When the images differ in size, the report, every mail and standard error warn of that, with the base address:
+So a record file that's at least half comment is taken as raw bytes, unless it's text with a record on a line of its own.
+
+Convert a refused file first, as in `objcopy -I ihex -O binary rev_a.hex rev_a.bin`. Converting starts each image at its own lowest record, so if only one revision has a record below the others, its whole image is shifted and its values are wrong. When the images differ in size, the report, every mail and standard error warn of that, with the base address:
 
     The images differ in size, so check that both start at 0x00008000.
 
@@ -90,6 +94,8 @@ A note in quotes may have several lines. But two stray quotes, such as ditto mar
 - Any cell, even a heading or an ignored one, holds a line break and at least as many commas as separate the header's cells.
 - A row has two lines that would each pass for a symbol's row without their quotes, with a cell for every column and an address in its place. The header can't run on to even one such line.
 
+A swallowed row that's itself short of a cell can still pass as a note.
+
 | Column | What it holds |
 |-|-|
 | name | A name that no other symbol has |
@@ -103,7 +109,9 @@ A note in quotes may have several lines. But two stray quotes, such as ditto mar
 | row_axis, column_axis | Blank, or the exact name of the curve that has the breakpoints. A curve may have only a `row_axis`, and a scalar neither |
 | decimals | Blank, or how many decimal places to show, from 0 to 15 |
 
-An integer's physical value is exact if its `decimals` is blank. Otherwise it's rounded once to that many places, so with 3, the example's 40.33355712890625 is 40.334:
+An address is below 2^56, an axis has at most 100,000,000 points, and an exponent in a factor or an offset is within ±400.
+
+`decimals` never changes which symbols are reported, who's mailed, or what the excerpts hold. An integer's physical value is exact if its `decimals` is blank. Otherwise it's rounded once to that many places, so with 3, the example's 40.33355712890625 is 40.334:
 - With 2 places, 1.005 is `1.01` and -1.005 is `-1.01`, since a tie goes away from zero. 14 is `14.00`, and -0.004 is `0.00`. With 0 places there's no point.
 - A breakpoint goes by its axis's own `decimals`, wherever it's shown.
 - Rounding never hides a difference. If two different values in a symbol's entry, or two different breakpoints of an axis, would look alike, even if neither changed, just those get more places: as many as reach the factor's first digit that isn't 0. So with 2 places and a factor of 0.001, you see `1.001 -> 1.004` and never `1.00 -> 1.00`.
@@ -120,7 +128,7 @@ A curve that's named as an axis can be anywhere in the table, and symbols may sh
 
 A breakpoint has moved if one of its bytes changed. Every curve and map that uses it then counts as changed, so it's reported and its owner is mailed, even if none of its own bytes changed. The axis is reported once, under its own owner.
 
-Each value is shown with the breakpoints of its own image, and `*` marks one that moved. An axis's own entry says how many symbols use it. It adds `out of order in the after image` if that image's breakpoints step up somewhere and down somewhere else, or any is a NaN. Equal neighbors, including 0 and -0, make no step.
+Points, rows and columns are numbered from 0. Each value is shown with the breakpoints of its own image, and `*` marks one that moved. An axis's own entry says how many symbols use it. It adds `out of order in the after image` if that image's breakpoints step up somewhere and down somewhere else, or any is a NaN. Equal neighbors, including 0 and -0, make no step.
 
 ## What's proved
 These hold for all images and symbols, in any run that doesn't crash or run out of memory.
