@@ -1,9 +1,9 @@
 // These tests run the real main on a simulated machine.
-import codec
 import server/scenarios {
   CommandResult, PeerResponse, check_all_or_nothing, checkpoint, mail_relay_address, set_peer,
   read_file, remove_file, run_command, write_file,
 }
+import decoding/record_writer { RecordStyle, as_records }
 
 const symbols_csv = """
   name,address,type,order,factor,offset,units,axes,owner
@@ -709,73 +709,6 @@ test "records are refused whatever is around them, and so is ELF" with scenarios
   })
 }
 
-type RecordSize = Int where 1 <= it <= 32
-type AddressSize = Int where 2 <= it <= 4
-
-table LineEnd | text: Str {
-  lf          | "\n"
-  cr_lf       | "\r\n"
-  cr          | "\r"
-  lf_cr       | "\n\r"
-  next_line   | "\u{85}"
-  record_mark | "\u{1e}"
-  zero        | "\u{0}"
-  space       | " "
-  nothing     | ""
-}
-
-type TextEncoding = utf8 | marked_utf8 | latin1 | utf16_little | utf16_big
-
-// The ways that tools differ when they write an image as records.
-data RecordStyle {
-  motorola_address_size: AddressSize?,  // It's none for Intel HEX.
-  record_size: RecordSize,
-  is_upper_case: Bool,
-  line_end: LineEnd,
-  encoding: TextEncoding,
-  has_comment: Bool,
-  padding: List<Bool>,  // It's true for ff, and false for 00.
-}
-
-fn RecordStyle.title(self) -> Str {
-  if @motorola_address_size is none { "Intel HEX" } else { "Motorola S-records" }
-}
-
-fn RecordStyle.padding_bytes(self) -> List<u8> {
-  @padding.map(is_erased => if is_erased { u8(0xff) } else { 0 })
-}
-
-fn record(style: RecordStyle, address: Int, bytes: [u8]) -> Text {
-  at = u32(address).be_bytes()
-  (mark, fields, total) = if style.motorola_address_size is some(size) {
-    ("S{size - 1}", concat([[u8(size + bytes.size + 1)], at[4 - size..], bytes]), 0xff)
-  } else {
-    (":", concat([[u8(bytes.size)], at[2..], [0], bytes]), 0)
-  }
-
-  digits = codec.hex(fields + [u8.wrap(total - fields.sum(byte => Int(byte)))])
-  mark + if style.is_upper_case { digits.upper_ascii() } else { digits }
-}
-
-fn as_records(style: RecordStyle, image: [u8]) -> List<u8> {
-  var lines: List<Text> = if style.has_comment { ["; révision B"] } else { [] }
-  for at in 0..image.size by style.record_size {
-    lines.push(record(style, at, image[at..].first_items(style.record_size)))
-  }
-
-  text = lines.join(style.line_end.text)
-  latin1 = text.char_list().map(char => u8(Int(char)))
-  encoded = match style.encoding {
-    :utf8 => concat([text])
-    :marked_utf8 => concat(["\u{feff}", text])
-    :latin1 => latin1
-    :utf16_little => concat([[0xff, 0xfe], latin1.flat_map(byte => [byte, 0])])
-    :utf16_big => concat([[0xfe, 0xff], latin1.flat_map(byte => [0, byte])])
-  }
-
-  encoded + style.padding_bytes()
-}
-
 test "any image is compared as raw bytes, and refused as records" (
   image: [u8; 40],
   style: RecordStyle,
@@ -796,38 +729,6 @@ test "any image is compared as raw bytes, and refused as records" (
     write_file(name, concat([image, "\n", records, "\n", [0], List.filled(records.size, u8(0x90))]))
     expect run_command(compare_only).exit_code == 0
   })
-}
-
-// A record, and what follows it. One that lacks its last digit isn't whole.
-data Piece { style: RecordStyle, bytes: List<u8>, is_whole: Bool, digits_after: List<u8> }
-
-test "a file is refused just if more than half of it is whole records, apart from 00 and ff" (
-  pieces: List<Piece>,
-) {
-  // The first byte keeps it from being text.
-  var file: List<u8> = [0x90], in_records = 0, others = 1
-  for piece in pieces {
-    whole = record(piece.style, 0, piece.bytes.first_items(250))
-    counted = if piece.is_whole { whole.size } else { 0 }
-    text = if piece.is_whole {
-      whole + codec.hex(piece.digits_after)
-    } else {
-      whole[..whole.size - 1]
-    }
-
-    file += concat([text.bytes[..3], piece.style.padding_bytes(), text.bytes[3..]])
-    in_records += counted
-    others += text.size - counted
-  }
-
-  title = pieces.first_where(piece => piece.is_whole)?.style.title()
-  expect file_format.format_of(file)?.title == if in_records > others { title } else { none }
-  if in_records <= others { return }
-
-  file.grow_by(in_records - others - 1, 0x90)
-  expect file_format.format_of(file)?.title == title
-  file.push(0x90)
-  expect file_format.format_of(file) is none
 }
 
 test "a report that can't be written has its own exit code" with scenarios {

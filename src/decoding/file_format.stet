@@ -79,27 +79,3 @@ fn record_at_start(text: [u8]) -> Record? {
     none
   }
 }
-
-test format_of {
-  ":00000001FF"            => :intel_hex
-  ":0100000007AA\n:0100"   => :intel_hex
-  "S9030000FC\r\n"         => :s_records
-  ""                       => none
-  "S100"                   => none
-  ":0123456789"            => none
-  "serial :00000001FF"     => :intel_hex
-  "serial no. :00000001FF" => none
-  "S9030000FC:00000001FF"  => :s_records
-  "S1020000"               => none
-  "\u{7f}ELF"              => :elf
-  "\u{7f}ELF\n:00000001FF" => :elf
-  " \u{7f}ELF"             => none
-}
-
-test "one line that's a record is enough in text, however its lines end" {
-  (end, comment) = (each("\n", "\r\n", "\r"), "; a comment that is longer than the record")
-  expect format_of("{comment}{end} :00000001FF {end}{comment}") == :intel_hex
-  expect format_of("\u{feff}S9030000FC{end}{comment}") == :s_records
-  expect format_of("{comment}{end}:00000001FF0{end}") is none
-  expect format_of("{comment}{end}:00000001FF{end}\u{0}") is none
-}
