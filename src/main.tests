@@ -4,9 +4,10 @@ import server/scenarios {
   read_file, remove_file, run_command, write_file,
 }
 import decoding/record_writer { RecordStyle, as_records }
+import symbols/sample_table { header }
 
 const symbols_csv = """
-  name,address,type,order,factor,offset,units,axes,owner
+  {header}
   idle_speed,0,u16,big,0.25,0,rpm,,ann@example.com
   warmup,2,f16,little,,,,2,bo@example.com
   limit,7,i8,,,,Nm,,cy@example.com
@@ -76,7 +77,7 @@ fn report_of(before: Str, after: Str, symbols: Str) -> Text {
 
 test "a map's rows and columns are labeled by their breakpoints" with scenarios {
   symbols = """
-    name,address,type,order,factor,offset,units,axes,owner,row_axis,column_axis
+    {header},row_axis,column_axis
     spark,0x7,u8,,0.5,-30,deg,3x4,bo@example.com,load,speed
     speed,0x0,u8,,100,-3200,rpm,4,ann@example.com,,
     load,0x4,u8,,,-32,%,3,ann@example.com,,
@@ -110,7 +111,7 @@ test "a map's rows and columns are labeled by their breakpoints" with scenarios 
 
 test "a moved breakpoint changes each symbol that uses it, under its own owner" with scenarios {
   symbols = """
-    name,address,type,order,factor,offset,units,axes,owner,row_axis,column_axis
+    {header},row_axis,column_axis
     speed,0x0,u8,,100,-3200,rpm,4,ann@example.com,,
     load,0x4,u8,,,-32,%,3,ann@example.com,,
     spark,0x7,u8,,0.5,-30,deg,3x4,bo@example.com,load,speed
@@ -169,7 +170,7 @@ test "a moved breakpoint changes each symbol that uses it, under its own owner" 
 
 test "a heading with a space still names its column" with scenarios {
   symbols = """
-    name,address,type,order,factor,offset,units,axes,owner,Row Axis,note
+    {header},Row Axis,note
     speed,0x0,u8,,100,-3200,rpm,4,ann@example.com,,"Shared by boost, spark and fuel.
     Ask first."
     boost_limit,0x4,u8,,2,,kPa,4,cy@example.com,speed,
@@ -203,7 +204,7 @@ test "a heading with a space still names its column" with scenarios {
 
 test "a map may have one axis twice, or only one" with scenarios {
   symbols = """
-    name,address,type,order,factor,offset,units,axes,owner,row_axis,column_axis
+    {header},row_axis,column_axis
     gear,0x0,u8,,,-48,,6,ann@example.com,,
     shift_time,0x6,u8,,10,,ms,6x6,ann@example.com,gear,gear
     clutch,0x2a,u8,,,,,1x6,bo@example.com,,gear
@@ -260,7 +261,7 @@ test "a map may have one axis twice, or only one" with scenarios {
 
 test "an axis with a mistyped breakpoint is out of order, and one that falls isn't" with scenarios {
   symbols = """
-    name,address,type,order,factor,offset,units,axes,owner,row_axis
+    {header},row_axis
     speed,0x0,u8,,100,-3200,rpm,4,ann@example.com,
     sensor,0x4,u8,,-1,100,,3,ann@example.com,
     flow,0x7,f16,big,,,g/s,2,ann@example.com,
@@ -319,7 +320,7 @@ test "an axis with a mistyped breakpoint is out of order, and one that falls isn
 
 test "each symbol is rounded to its own decimals, unless they're blank" with scenarios {
   symbols = """
-    name,address,type,order,factor,offset,units,axes,owner,decimals
+    {header},decimals
     throttle,0x0,u16,big,0.00152587890625,,%,,ann@example.com,3
     pedal,0x2,u16,big,0.00152587890625,,%,,ann@example.com,
     advance,0x4,u8,,0.5,-20,deg,,ann@example.com,2
@@ -363,7 +364,7 @@ test "each symbol is rounded to its own decimals, unless they're blank" with sce
 
 test "a tie goes away from zero, and a zero has no sign" with scenarios {
   symbols = """
-    name,address,type,order,factor,offset,units,axes,owner,decimals
+    {header},decimals
     up,0x0,u8,,0.015,,,,ann@example.com,2
     down,0x1,i8,,-0.015,,,,ann@example.com,2
     trim,0x2,u8,,0.125,-8.129,,,ann@example.com,2
@@ -399,7 +400,7 @@ test "a tie goes away from zero, and a zero has no sign" with scenarios {
 
 test "a wide integer is rounded from its exact value" with scenarios {
   symbols = """
-    name,address,type,order,factor,offset,units,axes,owner,decimals
+    {header},decimals
     odometer,0x0,u64,big,0.015,,km,,ann@example.com,2
     fine,0x8,i32,little,9.31322574615478515625e-10,-1,,,ann@example.com,15
     """
@@ -425,7 +426,7 @@ test "a wide integer is rounded from its exact value" with scenarios {
 
 test "a grid's cells go by the map's decimals, and its labels by their axes'" with scenarios {
   symbols = """
-    name,address,type,order,factor,offset,units,axes,owner,row_axis,column_axis,decimals
+    {header},row_axis,column_axis,decimals
     load,0x0,u8,,0.390625,,%,3,ann@example.com,,,1
     speed,0x3,u8,,40.25,,rpm,3,ann@example.com,,,
     spark,0x6,u8,,0.0234375,,deg,3x3,bo@example.com,load,speed,2
@@ -468,7 +469,7 @@ test "a grid's cells go by the map's decimals, and its labels by their axes'" wi
 
 test "a curve's breakpoints go by their axis's decimals" with scenarios {
   symbols = """
-    name,address,type,order,factor,offset,units,axes,owner,row_axis,decimals
+    {header},row_axis,decimals
     coolant,0x0,u8,,1.75,-120,C,4,ann@example.com,,0
     enrich,0x4,u8,,0.0078125,,,4,bo@example.com,coolant,
     idle,0x8,u8,,12.5,,rpm,4,bo@example.com,coolant,1
@@ -512,7 +513,7 @@ test "a curve's breakpoints go by their axis's decimals" with scenarios {
 test "a breakpoint that would look like another gets more places, though neither moved"
     with scenarios {
   symbols = """
-    name,address,type,order,factor,offset,units,axes,owner,row_axis,decimals
+    {header},row_axis,decimals
     lambda_axis,0x0,u8,,0.01,,,3,ann@example.com,,1
     trim,0x3,u8,,,,%,3,bo@example.com,lambda_axis,
     """
@@ -536,7 +537,7 @@ test "a breakpoint that would look like another gets more places, though neither
 
 test "a float's decimals make no difference" with scenarios {
   symbols = """
-    name,address,type,order,factor,offset,units,axes,owner,decimals
+    {header},decimals
     gain,0x0,f32,big,,,,,ann@example.com,2
     limit,0x4,f16,big,,,A,,ann@example.com,3
     """
@@ -569,7 +570,7 @@ test "an overlap is refused before the images are even read" with scenarios {
 
 test "a wrong axis is refused before the images are even read" with scenarios {
   start = """
-    name,address,type,order,factor,offset,units,axes,owner,row_axis,column_axis
+    {header},row_axis,column_axis
     speed,0x0,u8,,100,-3200,rpm,4,ann@example.com,,
     boost_limit,0x4,u8,,2,,kPa,4,cy@example.com,speed,
     """
@@ -597,7 +598,7 @@ test "a wrong axis is refused before the images are even read" with scenarios {
 }
 
 test "a wrong decimals is refused by its line and column" with scenarios {
-  start = "name,address,type,order,factor,offset,units,axes,owner,decimals\nidle,0x0,u8,,,,rpm,,ann@example.com,"
+  start = "{header},decimals\nidle,0x0,u8,,,,rpm,,ann@example.com,"
   should = "decimals should be nothing, or a whole number from 0 to 15"
   with_tool(() => {
     write_file("symbols.csv", "{start}16\n")
@@ -610,7 +611,7 @@ test "a wrong decimals is refused by its line and column" with scenarios {
 
 test "ditto marks that swallow a row are refused by the line where they start" with scenarios {
   symbols = """
-    name,address,type,order,factor,offset,units,axes,owner,note
+    {header},note
     idle_speed,0x0,u8,,10,,rpm,,ann@example.com,see the plan
     boost_limit,0x1,u8,,2,,kPa,,cy@example.com,"
     throttle_limit,0x2,u8,,,,%,,cy@example.com,"
@@ -645,7 +646,7 @@ test "an option with a value can't be given twice, however it's spelled" with sc
 
 test "a second table is refused, but a flag may be repeated" with scenarios {
   with_tool(() => {
-    write_file("more.csv", "{symbols_csv.lines()[0]}\nboost_limit,0x6,u8,,2,,kPa,,cy@example.com\n")
+    write_file("more.csv", "{header}\nboost_limit,0x6,u8,,2,,kPa,,cy@example.com\n")
     expect run_command("{compare_only} --symbols more.csv")
       == refused("--symbols was given twice (see --help)")
     expect run_command("{compare_only} --no-mail --no-tls --no-tls")
@@ -766,7 +767,7 @@ test "when a breakpoint moves, each owner who uses it is mailed once, or is name
     write_file(
       "symbols.csv",
       """
-        name,address,type,order,factor,offset,units,axes,owner,row_axis,column_axis
+        {header},row_axis,column_axis
         speed,0,u8,,,,,2,ann@example.com,,
         spark,2,u8,,,,,2x2,bo@example.com,speed,speed
         limit,6,u8,,,,,2,bo@example.com,speed,
@@ -813,10 +814,7 @@ test "images of different sizes are warned of in the report, in the mail and on 
   with_tool(() => {
     write_file("old.bin", "Pab")
     write_file("new.bin", "Uabcd")
-    write_file(
-      "symbols.csv",
-      "{symbols_csv.lines()[0]}\nidle_speed,0x8000,u8,,10,,rpm,,ann@example.com\n",
-    )
+    write_file("symbols.csv", "{header}\nidle_speed,0x8000,u8,,10,,rpm,,ann@example.com\n")
     expect run_command("{compare_only} --base 0x8000")
       == CommandResult { stdout, stderr: "calexplain: {warning}" }
 
@@ -836,7 +834,7 @@ test "after a rebuild, the report has every unmapped byte and a mail only counts
   with_tool(() => {
     write_file("old.bin", "P" + "a".repeat(1001))
     write_file("new.bin", "U" + "b".repeat(1001))
-    write_file("symbols.csv", "{symbols_csv.lines()[0]}\nidle,0x0,u8,,10,,rpm,,ann@example.com\n")
+    write_file("symbols.csv", "{header}\nidle,0x0,u8,,10,,rpm,,ann@example.com\n")
     start = """
       Calibration changes
         before  old.bin  1,002 bytes

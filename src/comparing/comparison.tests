@@ -1,16 +1,14 @@
 import codec
 import decoding/element { ElementType }
+import symbols/sample_table { header }
 import symbols/table_file
-
-fn table_of(rows: Str) -> SymbolTable {
-  table_file.parse("name,address,type,order,factor,offset,units,axes,owner\n{rows}")
-}
+import ./sample_comparison { compared }
 
 fn Comparison.names(self) -> List<Text> { @changed.map(symbol => symbol.name) }
 
 test "a symbol with several changed bytes is reported once, from all of its bytes" {
   images = Images { base: 0, before: [0, 0, 0x01, 0xff, 9, 9], after: [0, 0, 0x02, 0x00, 9, 9] }
-  comparison = compare(table_of("a,0,u32,big,,,,,a@b.c\nb,4,u16,big,,,,,a@b.c"), images)
+  comparison = compared("{header}\na,0,u32,big,,,,,a@b.c\nb,4,u16,big,,,,,a@b.c", images)
   expect comparison.names() == ["a"] and comparison.unmapped.is_empty()
   expect comparison.value(:before, comparison.changed[0], 0) == :unsigned(511)
   expect comparison.value(:after, comparison.changed[0], 0) == :unsigned(512)
@@ -18,24 +16,20 @@ test "a symbol with several changed bytes is reported once, from all of its byte
 
 test "a run of changed bytes is split where symbols start and end" {
   images = Images { base: 100, before: [0, 0, 0, 0, 0], after: [1, 1, 1, 1, 1, 0, 0] }
-  comparison = compare(table_of("a,101,u16,big,,,,,a@b.c\nb,103,u8,,,,,,a@b.c"), images)
+  comparison = compared("{header}\na,101,u16,big,,,,,a@b.c\nb,103,u8,,,,,,a@b.c", images)
   expect comparison.names() == ["a", "b"]
   expect comparison.unmapped == [Span { start: 100, end: 101 }, Span { start: 104, end: 107 }]
 }
 
+fn word_at(address: Int) -> SymbolTable {
+  table_file.parse("{header}\na,{address},u16,big,,,,,a@b.c")
+}
+
 test "a symbol has to fit in both images" {
   images = Images { base: 100, before: [0, 0, 0], after: [0, 0] }
-  expect compare(table_of("a,99,u16,big,,,,,a@b.c"), images) fails OutsideImage {
-    side: :before,
-    ..,
-  }
-
-  expect compare(table_of("a,101,u16,big,,,,,a@b.c"), images) fails OutsideImage {
-    side: :after,
-    ..,
-  }
-
-  expect compare(table_of("a,100,u16,big,,,,,a@b.c"), images) succeeds
+  expect compare(word_at(99), images) fails OutsideImage { side: :before, .. }
+  expect compare(word_at(101), images) fails OutsideImage { side: :after, .. }
+  expect compare(word_at(100), images) succeeds
 }
 
 type Few = Int where 0 <= it <= 3
@@ -73,7 +67,7 @@ test "finds just the changes that were made" (
   for extra in 0..tail { stray.push(base + after.size + extra) }
   if tail_side is :before { images.before.grow_by(tail, 0) } else { images.after.grow_by(tail, 0) }
 
-  comparison = compare(table_of(rows), images)
+  comparison = compared("{header}\n{rows}", images)
   regions = comparison.unmapped
   expect comparison.changed.map(symbol => (symbol.name, comparison.changed_elements(symbol)))
     == expected
@@ -82,8 +76,8 @@ test "finds just the changes that were made" (
 }
 
 test "a symbol changes with its own bytes and its axes', and with nothing else" {
-  symbol_table = table_file.parse("""
-    name,address,type,order,factor,offset,units,axes,owner,row_axis,column_axis
+  symbols = """
+    {header},row_axis,column_axis
     both,0,u8,,,,,1x1,a@b.c,load,speed
     load,1,u8,,,,,1,a@b.c,,
     twice,2,u8,,,,,1x1,a@b.c,speed,speed
@@ -91,7 +85,7 @@ test "a symbol changes with its own bytes and its axes', and with nothing else" 
     speed,4,u16,big,,,,1,a@b.c,,
     points,6,u8,,,,,1,a@b.c,speed,
     plain,7,u8,,,,,1,a@b.c,,
-    """)
+    """
   (addresses, expected): (List<Int>, Str) = each(
     ([], ""),
     ([0], "both"),
@@ -102,16 +96,16 @@ test "a symbol changes with its own bytes and its axes', and with nothing else" 
     ([0, 1, 2, 4, 5], "both load twice columns speed points"),
   )
   after = List.filled_by(8, at => u8(if addresses.has(at) { 1 } else { 0 }))
-  comparison = compare(symbol_table, Images { base: 0, before: List.filled(8, 0), after })
+  comparison = compared(symbols, Images { base: 0, before: List.filled(8, 0), after })
   expect comparison.names().join(" ") == expected and comparison.unmapped.is_empty()
 }
 
 // The points are in hex, with spaces between them.
 fn is_misordered(element: ElementType, points: Str) -> Bool {
   after = codec.from_hex(points.replace(" ", "")) else panic("that's hex")
-  symbol_table = table_of("a,0,{element},big,,,,{after.size / element.size},a@b.c")
-  comparison = compare(symbol_table, Images { base: 0, before: List.filled(after.size, 0), after })
-  comparison.is_out_of_order(symbol_table.symbols[0])
+  symbols = "{header}\na,0,{element},big,,,,{after.size / element.size},a@b.c"
+  comparison = compared(symbols, Images { base: 0, before: List.filled(after.size, 0), after })
+  comparison.is_out_of_order(comparison.symbol_table.symbols[0])
 }
 
 test is_misordered {

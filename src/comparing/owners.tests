@@ -1,8 +1,9 @@
+import symbols/sample_table { header }
 import symbols/table_file
 
 test "an owner has one group, however their address is capitalized" {
   symbol_table = table_file.parse("""
-    name,address,type,order,factor,offset,units,axes,owner
+    {header}
     a,0,u8,,,,,,Bo@Example.com
     b,1,u8,,,,,,ann@example.com
     c,2,u8,,,,,,bo@example.com
@@ -21,7 +22,7 @@ test "addresses that differ in more than case are different owners" {
     "ann+cal@example.com",
   )
   symbol_table = table_file.parse("""
-    name,address,type,order,factor,offset,units,axes,owner
+    {header}
     a,0,u8,,,,,,ann@example.com
     b,1,u8,,,,,,{other}
     """)

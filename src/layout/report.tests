@@ -1,23 +1,22 @@
-import comparing/comparison { compare }
+import comparing/sample_comparison { compared }
 import decoding/images { Images }
-import symbols/table_file
+import symbols/sample_table { header }
 
 const three_symbols = """
-  name,address,type,order,factor,offset,units,axes,owner
+  {header}
   a,0x10,u8,,,,,,bo@example.com
   b,0x11,u8,,,,,,ann@example.com
   c,0x12,u8,,,,,,bo@example.com
   """
 
-const file_names = ImageNames { before: "old.bin", after: "new.bin" }
-
-fn compared(before: [u8], after: [u8]) -> Comparison {
-  compare(table_file.parse(three_symbols), Images { base: 0x10, before, after })
+fn report_of(before: [u8], after: [u8]) -> Text {
+  names = ImageNames { before: "old.bin", after: "new.bin" }
+  full_report(compared(three_symbols, Images { base: 0x10, before, after }), names)
 }
 
 test "symbols are grouped by owner, and unmapped regions come last" {
   after: [u8] = [1, 2, 3, 0xff, 0, 1, 2, 3, 4, 5, 6, 7, 8, 9]
-  expect full_report(compared([0; 7], after), file_names) == """
+  expect report_of([0; 7], after) == """
     Calibration changes
       before  old.bin   7 bytes
       after   new.bin  14 bytes
@@ -49,6 +48,5 @@ test "symbols are grouped by owner, and unmapped regions come last" {
 }
 
 test "the report says when nothing changed" {
-  expect full_report(compared([0; 4], [0; 4]), file_names)
-    .ends_with("\nThe images are identical.\n")
+  expect report_of([0; 4], [0; 4]).ends_with("\nThe images are identical.\n")
 }

@@ -1,31 +1,27 @@
-import comparing/comparison { compare }
+import comparing/sample_comparison { compared }
 import decoding/images { Images }
 import decoding/span { address_text }
+import symbols/sample_table { header }
 import symbols/symbol { Decimals }
-import symbols/table_file
+
+// Returns each owner's mail, in the report's order.
+fn mails(comparison: Comparison) -> List<Mail> {
+  sender = smtp.Address.parse("tool@example.com") else panic("that's an address")
+  names = ImageNames { before: "old.bin", after: "new.bin" }
+  owners.group(comparison.changed).map(owned => compose(comparison, names, sender, owned))
+}
 
 fn mail_to_ann() -> Mail {
-  symbol_table = table_file.parse("""
-    name,address,type,order,factor,offset,units,axes,owner
+  symbols = """
+    {header}
     fuel,0x100,u16,big,,,,9,ann@example.com
     idle,0x112,u8,,,,,,ann@example.com
     boost,0x113,u8,,,,,,bo@example.com
-    """)
+    """
   var after = List.filled(18, u8(0)) + [0x11, 0x22, 0x33, 0x44]
   after[17] = 7
-  compared = compare(symbol_table, Images {
-    base: 0x100,
-    before: List.filled(18, u8(0)) + [0x11, 0, 0],
-    after,
-  })
-
-  first_mail(compared)
-}
-
-fn first_mail(compared: Comparison) -> Mail {
-  sender = smtp.Address.parse("tool@example.com") else panic("that's an address")
-  names = ImageNames { before: "old.bin", after: "new.bin" }
-  compose(compared, names, sender, owners.group(compared.changed)[0])
+  before = List.filled(18, u8(0)) + [0x11, 0, 0]
+  mails(compared(symbols, Images { base: 0x100, before, after }))[0]
 }
 
 test "a mail has its owner's changed symbols and the unmapped regions" {
@@ -94,18 +90,18 @@ fn rebuilt(rebuild: Rebuild, changed_bytes: Int) -> Comparison {
     after.push(0xbb)
   }
 
-  symbol_table = table_file.parse("""
-    name,address,type,order,factor,offset,units,axes,owner
+  symbols = """
+    {header}
     fuel,0,u8,,,,,1500,ann@example.com
     boost,1500,u8,,,,,,bo@example.com
-    """)
-  compare(symbol_table, Images { base: 0, before, after })
+    """
+  compared(symbols, Images { base: 0, before, after })
 }
 
 test "a mail has all of up to 1,000 unmapped bytes, and only counts more" (rebuild: Rebuild) {
   for changed_bytes in [1, 999, 1000, 1001, 5000] {
-    compared = rebuilt(rebuild, changed_bytes)
-    mail = first_mail(compared)
+    comparison = rebuilt(rebuild, changed_bytes)
+    mail = mails(comparison)[0]
     carried = if changed_bytes <= 1000 { changed_bytes } else { 0 }
     [before, after] =
       mail.attachments.map(file => file.bytes.utf8_lossy()) else panic("there are two")
@@ -120,7 +116,7 @@ test "a mail has all of up to 1,000 unmapped bytes, and only counts more" (rebui
     if changed_bytes <= 1000 {
       expect listing.count("\n") == regions and listing.starts_with("0x000005dd")
     } else {
-      within = "0x000005dd-{address_text(compared.images.after.size - 1)}"
+      within = "0x000005dd-{address_text(comparison.images.after.size - 1)}"
       expect listing
         == "Too many to mail: {regions.with_noun("region")} within {within}. The report lists them all.\n"
     }
@@ -128,13 +124,13 @@ test "a mail has all of up to 1,000 unmapped bytes, and only counts more" (rebui
 }
 
 test "a mail shows somebody else's breakpoints, but has no entry or excerpt for their axis" {
-  symbol_table = table_file.parse("""
-    name,address,type,order,factor,offset,units,axes,owner,row_axis
+  symbols = """
+    {header},row_axis
     limit,0,u8,,,,,2,ann@example.com,speed
     speed,2,u8,,100,,rpm,2,bo@example.com,
-    """)
+    """
   images = Images { base: 0, before: [1, 2, 10, 20], after: [1, 2, 10, 25] }
-  mail = first_mail(compare(symbol_table, images))
+  mail = mails(compared(symbols, images))[0]
   expect mail.subject == "Calibration changes: 1 of your symbols in new.bin"
   expect mail.text.ends_with("""
     2 symbols and 0 unmapped regions changed.
@@ -152,21 +148,18 @@ test "a mail shows somebody else's breakpoints, but has no entry or excerpt for 
 }
 
 // Cy's symbol uses Ann's axis. Each of the three cells is a symbol's decimals.
-fn mails_with(cells: [Text], before: [u8], after: [u8]) -> List<Mail> {
-  symbol_table = table_file.parse("""
-    name,address,type,order,factor,offset,units,axes,owner,row_axis,decimals
+fn mails_with_decimals(cells: [Text], before: [u8], after: [u8]) -> List<Mail> {
+  symbols = """
+    {header},row_axis,decimals
     load,0,u8,,0.001,,,2,ann@example.com,,{cells[0]}
     idle,2,i8,,0.015,,,,bo@example.com,,{cells[1]}
     limit,3,u8,,0.25,,,2,cy@example.com,load,{cells[2]}
-    """)
-  compared = compare(symbol_table, Images { base: 0, before, after })
-  sender = smtp.Address.parse("tool@example.com") else panic("that's an address")
-  names = ImageNames { before: "old.bin", after: "new.bin" }
-  owners.group(compared.changed).map(owned => compose(compared, names, sender, owned))
+    """
+  mails(compared(symbols, Images { base: 0, before, after }))
 }
 
 test "a mail's numbers are rounded, but never so as to hide a change" {
-  [_, to_bo, to_cy] = mails_with(["1", "2", "0"], [1, 200, 67, 0, 0], [4, 200, 69, 0, 0])
+  [_, to_bo, to_cy] = mails_with_decimals(["1", "2", "0"], [1, 200, 67, 0, 0], [4, 200, 69, 0, 0])
     else panic("all three are mailed")
   expect to_bo.text.contains("\n  1.01 -> 1.04\n")
   expect to_cy.text.contains("\n    [0] 0.001 -> 0.004\n")
@@ -179,8 +172,8 @@ test "decimals make no difference to who's mailed, about which symbols, or to th
 ) {
   after = List.filled_by(6, at => if flips[at] { before[at] ^ 1 } else { before[at] })
   cells = decimals.map(places => places.map(count => "{count}") else "")
-  rounded = mails_with(cells, before, after)
-  plain = mails_with(["", "", ""], before, after)
+  rounded = mails_with_decimals(cells, before, after)
+  plain = mails_with_decimals(["", "", ""], before, after)
   expect rounded.size == plain.size
   for at, mail in rounded {
     expect mail.to[0].address.as_str() == plain[at].to[0].address.as_str()

@@ -1,15 +1,14 @@
+import ./sample_table { header }
 import ./symbol { Direction }
 
-const header = "name,address,type,order,factor,offset,units,axes,owner\n"
-
 test "every column is read" {
-  [gain, warmup, spark] = parse(
-    header + """
-      spark,0x20,i16,big,0.25,-10,°CA,3x4,bo@example.com
-      gain,0,u8,,,,,,ann@example.com
-      warmup,16,F16,Little,2,0,%,5,ann@example.com
-      """
-  ).symbols else panic("there are three rows")
+  [gain, warmup, spark] = parse("""
+    {header}
+    spark,0x20,i16,big,0.25,-10,°CA,3x4,bo@example.com
+    gain,0,u8,,,,,,ann@example.com
+    warmup,16,F16,Little,2,0,%,5,ann@example.com
+    """).symbols
+    else panic("there are three rows")
 
   expect (gain.name, gain.address, gain.shape, gain.end()) == ("gain", 0, :scalar, 1)
   expect gain.scaling.physical_text(:unsigned(7)) == "7"
@@ -28,7 +27,7 @@ test "a spreadsheet's export is read, with its columns in any order" {
 }
 
 test "columns that are ignored may share a heading" {
-  text = header.replace("\n", ",Comment,Comment\n") + "idle,4,u8,,,,,,a@b.c,slow,checked"
+  text = "{header},Comment,Comment\nidle,4,u8,,,,,,a@b.c,slow,checked"
   expect parse(text).symbols.map(symbol => symbol.name) == ["idle"]
 }
 
@@ -45,7 +44,7 @@ const spark_row = "spark,0x20,i16,big,0.25,-10,deg,3x4,bo@example.com"
 
 // Each addition is a position, a heading and a cell.
 fn with_columns(additions: [(u8, Str, Str)]) -> Text {
-  var headings = header.trim().split(',').list(), cells = spark_row.split(',').list()
+  var headings = header.split(',').list(), cells = spark_row.split(',').list()
   for (position, heading, cell) in additions {
     at = Int(position) % (headings.size + 1)
     headings.insert(at, heading)
@@ -120,17 +119,16 @@ test "two headings that match one column are refused" (column: Column, spelling:
 
 test "a misspelled heading is ignored" {
   heading = each("row_axes", "row.axis", "row", "rowaxis2", "-")
-  expect parse("{heading},{header}speed,{spark_row}").symbols[0].row_axis is none
+  expect parse("{heading},{header}\nspeed,{spark_row}").symbols[0].row_axis is none
 }
 
 test "the header may have either axis's column without the other" {
   direction = each(Direction.all)
-  symbol_table = parse(
-    " {direction.name.upper_ascii()}_Axis," + header + """
-       engine speed ,spark,0,u8,,,,,2x2,a@b.c
-      ,engine speed,4,u8,,,,,2,a@b.c
-      """
-  )
+  symbol_table = parse("""
+     {direction.name.upper_ascii()}_Axis,{header}
+     engine speed ,spark,0,u8,,,,,2x2,a@b.c
+    ,engine speed,4,u8,,,,,2,a@b.c
+    """)
   for other in Direction.all {
     axis = symbol_table.axis(symbol_table.symbols[0], other)
     expect axis?.address == if other == direction { some(4) } else { none }
@@ -138,7 +136,7 @@ test "the header may have either axis's column without the other" {
 }
 
 fn decimals_of(element: Str, cell: Str) -> Decimals? {
-  parse(" Decimals,{header}{cell},a,0,{element},big,,,,,a@b.c").symbols[0].decimals
+  parse(" Decimals,{header}\n{cell},a,0,{element},big,,,,,a@b.c").symbols[0].decimals
 }
 
 test "decimals is blank, or a number from 0 to 15" {
@@ -167,14 +165,14 @@ test "any other decimals is refused, even for a float" {
   expect decimals_of(each("u8", "f16", "f32"), cell) fails TableError.bad_cell(2, :decimals, _)
 }
 
-expect parse(header + spark_row).symbols[0].decimals is none
+expect parse("{header}\n{spark_row}").symbols[0].decimals is none
 
 fn refusal_of(text: Str) -> Text {
   _ = parse(text) catch e { return "{e}" }
   "accepted"
 }
 
-fn refusal(rows: Str) -> Text { refusal_of(header + rows) }
+fn refusal(rows: Str) -> Text { refusal_of("{header}\n{rows}") }
 
 test refusal {
   ""                                         => "accepted"
@@ -184,7 +182,7 @@ test refusal {
 }
 
 fn refused_column(row: Str) -> Column? {
-  _ = parse(header + row) catch TableError.bad_cell(_, column, _) { return column }
+  _ = parse("{header}\n{row}") catch TableError.bad_cell(_, column, _) { return column }
   none
 }
 
@@ -208,9 +206,9 @@ test refused_column {
 
 expect parse("") fails TableError.missing_column(:name)
 expect parse(header.replace("factor", "facter")) fails TableError.missing_column(:factor)
-expect parse(header + "a,0,u8") fails csv.ParseError { line: 2, .. }
-expect parse(header + "a,0,u8,,,,,,a@b.c,d@e.f") fails csv.ParseError { line: 2, .. }
-expect parse(header + " \n,,\n").symbols.is_empty()
+expect parse("{header}\na,0,u8") fails csv.ParseError { line: 2, .. }
+expect parse("{header}\na,0,u8,,,,,,a@b.c,d@e.f") fails csv.ParseError { line: 2, .. }
+expect parse("{header}\n \n,,\n").symbols.is_empty()
 
 // Each line has a note first, and two after its owner. The first line is the header. These are the
 // cells that may have quotes, four for each line.
@@ -223,7 +221,7 @@ fn plain_cells(rows: Int) -> List<Text> {
 fn table_with(cells: [Text], line_end: Str = "\n") -> Text {
   var text = ""
   for at in 0..cells.size by 4 {
-    middle = if at == 0 { header.replace(",owner\n", "") } else { "s{at},{at},u8,,,,," }
+    middle = if at == 0 { header.replace(",owner", "") } else { "s{at},{at},u8,,,,," }
     text.add("{cells[at]},{middle},{cells[at + 1..at + 4].join(",")}{line_end}")
   }
 
@@ -303,7 +301,7 @@ test "a row is refused if its commas are shared among cells, or it widens the he
 }
 
 test "a note may quote a row that has fewer cells than the header" {
-  text = header.replace("\n", ",note\n") + "{spark_row},\"It was:\n{spark_row}\""
+  text = "{header},note\n{spark_row},\"It was:\n{spark_row}\""
   expect parse(text).symbols.size == 1
 }
 
