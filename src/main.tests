@@ -4,6 +4,7 @@ import server/scenarios {
   read_file, remove_file, run_command, write_file,
 }
 import decoding/record_writer { RecordStyle, as_records }
+import decoding/sample_images { images_of }
 import symbols/sample_table { header }
 
 const symbols_csv = """
@@ -13,8 +14,12 @@ const symbols_csv = """
   limit,7,i8,,,,Nm,,cy@example.com
   """
 
-const old_image: [u8] = [0x0c, 0x80, 0x00, 0x3c, 0x00, 0x40, 0xaa, 0x7b]
-const new_image: [u8] = [0x0d, 0x48, 0x00, 0x3c, 0x80, 0x41, 0xbb, 0x7b]
+const revisions = images_of("""
+  idle_speed: 0x0c80->0x0d48
+  warmup:     0x003c 0x0040->0x8041
+  unmapped:   0xaa->0xbb
+  limit:      123
+  """)
 
 const expected_report = """
   Calibration changes
@@ -46,8 +51,8 @@ const compare_and_mail = "old.bin new.bin -s symbols.csv --from tool@example.com
 
 fn with_tool(scene: fn()) {
   files: [(Str, [u8])] = [
-    ("old.bin", old_image),
-    ("new.bin", new_image),
+    ("old.bin", revisions.before),
+    ("new.bin", revisions.after),
     ("symbols.csv", symbols_csv.bytes),
   ]
   settings: [Str] = ["SMTP={mail_relay_address("relay")}"]
@@ -66,10 +71,14 @@ test "the report is printed, or saved" with scenarios {
   })
 }
 
-fn report_of(before: Str, after: Str, symbols: Str) -> Text {
-  write_file("old.bin", before)
-  write_file("new.bin", after)
+fn write_inputs(symbols: Str, images: Images) {
+  write_file("old.bin", images.before)
+  write_file("new.bin", images.after)
   write_file("symbols.csv", symbols)
+}
+
+fn report_of(symbols: Str, images: Images) -> Text {
+  write_inputs(symbols, images)
   ran = run_command(compare_only)
   expect (ran.exit_code, ran.stderr) == (0, "")
   ran.stdout
@@ -82,6 +91,13 @@ test "a map's rows and columns are labeled by their breakpoints" with scenarios 
     speed,0x0,u8,,100,-3200,rpm,4,ann@example.com,,
     load,0x4,u8,,,-32,%,3,ann@example.com,,
     """
+  images = images_of("""
+    speed: 42 52 62 72
+    load:  52 72 92
+    spark: 80 84 88 92
+           76 80 84->87 88
+           72 76 80 84
+    """)
   expected = """
     Calibration changes
       before  old.bin  19 bytes
@@ -104,9 +120,7 @@ test "a map's rows and columns are labeled by their breakpoints" with scenarios 
       [2]=60         8        10        12
 
     """
-  before = `*4>H4H\PTX\LPTXHLPT`
-  after = `*4>H4H\PTX\LPWXHLPT`
-  with_tool(() => { expect report_of(before, after, symbols) == expected })
+  with_tool(() => { expect report_of(symbols, images) == expected })
 }
 
 test "a moved breakpoint changes each symbol that uses it, under its own owner" with scenarios {
@@ -119,6 +133,18 @@ test "a moved breakpoint changes each symbol that uses it, under its own owner" 
     boost_limit,0x1f,u8,,2,,kPa,4,cy@example.com,speed,
     egr,0x23,u8,,,,%,3,cy@example.com,load,
     """
+  images = images_of("""
+    speed:       42 52 62->64 72
+    load:        52 72 92
+    spark:       80 84 88 92
+                 76 80 84->87 88
+                 72 76 80 84
+    fuel:        97 98 99 100
+                 101 102 103 104
+                 105 106 107 108
+    boost_limit: 75 80 90 100
+    egr:         48 49 50
+    """)
   expected = """
     Calibration changes
       before  old.bin  38 bytes
@@ -163,22 +189,24 @@ test "a moved breakpoint changes each symbol that uses it, under its own owner" 
       0 of 4 points changed
 
     """
-  before = `*4>H4H\PTX\LPTXHLPTabcdefghijklKPZd012`
-  after = `*4@H4H\PTX\LPWXHLPTabcdefghijklKPZd012`
-  with_tool(() => { expect report_of(before, after, symbols) == expected })
+  with_tool(() => { expect report_of(symbols, images) == expected })
 }
 
-test "a heading with a space still names its column" with scenarios {
+test "a heading with a space names its column, and a note may have several lines" with scenarios {
   symbols = """
     {header},Row Axis,note
     speed,0x0,u8,,100,-3200,rpm,4,ann@example.com,,"Shared by boost, spark and fuel.
     Ask first."
     boost_limit,0x4,u8,,2,,kPa,4,cy@example.com,speed,
     """
+  images = images_of("""
+    speed:       42 52 62->64 72
+    boost_limit: 75 80 90 100
+    """)
   expected = """
     Calibration changes
-      before  old.bin  40 bytes
-      after   new.bin  40 bytes
+      before  old.bin  8 bytes
+      after   new.bin  8 bytes
     2 symbols and 0 unmapped regions changed.
 
     == ann@example.com: 1 changed symbol ==
@@ -197,9 +225,7 @@ test "a heading with a space still names its column" with scenarios {
       0 of 4 points changed
 
     """
-  before = "*4>HKPZd end of file is :00000001FF here"
-  after = "*4@HKPZd end of file is :00000001FF here"
-  with_tool(() => { expect report_of(before, after, symbols) == expected })
+  with_tool(() => { expect report_of(symbols, images) == expected })
 }
 
 test "a map may have one axis twice, or only one" with scenarios {
@@ -209,6 +235,16 @@ test "a map may have one axis twice, or only one" with scenarios {
     shift_time,0x6,u8,,10,,ms,6x6,ann@example.com,gear,gear
     clutch,0x2a,u8,,,,,1x6,bo@example.com,,gear
     """
+  images = images_of("""
+    gear:       49 50 51 52 53 54->55
+    shift_time: 50->51 50 50 50 50 50
+                50 50 50 50 50 50
+                50 50 50 50 50 50
+                50 50 50 50 50 50
+                50 50 50 50 50 50
+                50 50 50 50 50 50->52
+    clutch:     97->98 97 97 97 97 97
+    """)
   expected = """
     Calibration changes
       before  old.bin  48 bytes
@@ -254,9 +290,7 @@ test "a map may have one axis twice, or only one" with scenarios {
          [0]    *98     97
 
     """
-  before = `123456222222222222222222222222222222222222aaaaaa`
-  after = `123457322222222222222222222222222222222224baaaaa`
-  with_tool(() => { expect report_of(before, after, symbols) == expected })
+  with_tool(() => { expect report_of(symbols, images) == expected })
 }
 
 test "an axis with a mistyped breakpoint is out of order, and one that falls isn't" with scenarios {
@@ -269,6 +303,14 @@ test "an axis with a mistyped breakpoint is out of order, and one that falls isn
     temperature,0xf,u8,,,,,3,bo@example.com,sensor
     gain,0x12,u8,,,,,2,bo@example.com,flow
     """
+  images = images_of("""
+    speed:       42 52 62->77 72
+    sensor:      65 90->80 80
+    flow:        0x3c20 0x4020->0x7e20
+    limit:       97 97 97 97
+    temperature: 98 98 98
+    gain:        99 99
+    """)
   expected = """
     Calibration changes
       before  old.bin  20 bytes
@@ -313,9 +355,7 @@ test "an axis with a mistyped breakpoint is out of order, and one that falls isn
       0 of 2 points changed
 
     """
-  before = `*4>HAZP< @ aaaabbbcc`
-  after = `*4MHAPP< ~ aaaabbbcc`
-  with_tool(() => { expect report_of(before, after, symbols) == expected })
+  with_tool(() => { expect report_of(symbols, images) == expected })
 }
 
 test "each symbol is rounded to its own decimals, unless they're blank" with scenarios {
@@ -328,6 +368,14 @@ test "each symbol is rounded to its own decimals, unless they're blank" with sce
     gear,0x6,u8,,,,,,bo@example.com,0
     battery,0x7,u8,,0.1,,V,,bo@example.com,1
     """
+  images = images_of("""
+    throttle: 0x6741->0x685a
+    pedal:    0x6741->0x685a
+    advance:  65->68
+    boost:    65->66
+    gear:     65->66
+    battery:  120->125
+    """)
   expected = """
     Calibration changes
       before  old.bin  8 bytes
@@ -357,9 +405,7 @@ test "each symbol is rounded to its own decimals, unless they're blank" with sce
       12.0 -> 12.5 V
 
     """
-  with_tool(() => {
-    expect report_of("gAgAAAAx", "hZhZDBB}", symbols) == expected
-  })
+  with_tool(() => { expect report_of(symbols, images) == expected })
 }
 
 test "a tie goes away from zero, and a zero has no sign" with scenarios {
@@ -371,6 +417,13 @@ test "a tie goes away from zero, and a zero has no sign" with scenarios {
     carry,0x3,u8,,0.147,,,,ann@example.com,2
     whole,0x4,u8,,,-65.5,,,ann@example.com,0
     """
+  images = images_of("""
+    up:    67->69
+    down:  67->69
+    trim:  65->64
+    carry: 68->69
+    whole: 65->66
+    """)
   expected = """
     Calibration changes
       before  old.bin  5 bytes
@@ -395,7 +448,7 @@ test "a tie goes away from zero, and a zero has no sign" with scenarios {
       -1 -> 1
 
     """
-  with_tool(() => { expect report_of("CCADA", "EE@EB", symbols) == expected })
+  with_tool(() => { expect report_of(symbols, images) == expected })
 }
 
 test "a wide integer is rounded from its exact value" with scenarios {
@@ -404,6 +457,10 @@ test "a wide integer is rounded from its exact value" with scenarios {
     odometer,0x0,u64,big,0.015,,km,,ann@example.com,2
     fine,0x8,i32,little,9.31322574615478515625e-10,-1,,,ann@example.com,15
     """
+  images = images_of("""
+    odometer: 0x7a7a7a7a7a7a7a61->0x7a7a7a7a7a7a7a62
+    fine:     0x41424344->0x41424345
+    """)
   expected = """
     Calibration changes
       before  old.bin  12 bytes
@@ -419,9 +476,7 @@ test "a wide integer is rounded from its exact value" with scenarios {
       0.066605151630938 -> 0.082230151630938
 
     """
-  with_tool(() => {
-    expect report_of("zzzzzzzaABCD", "zzzzzzzbABCE", symbols) == expected
-  })
+  with_tool(() => { expect report_of(symbols, images) == expected })
 }
 
 test "a grid's cells go by the map's decimals, and its labels by their axes'" with scenarios {
@@ -431,6 +486,13 @@ test "a grid's cells go by the map's decimals, and its labels by their axes'" wi
     speed,0x3,u8,,40.25,,rpm,3,ann@example.com,,,
     spark,0x6,u8,,0.0234375,,deg,3x3,bo@example.com,load,speed,2
     """
+  images = images_of("""
+    load:  48 64->65 80
+    speed: 50 75 100
+    spark: 64 65 66
+           80 81->88 82
+           96 97 98
+    """)
   expected = """
     Calibration changes
       before  old.bin  15 bytes
@@ -462,9 +524,7 @@ test "a grid's cells go by the map's decimals, and its labels by their axes'" wi
        [2]=31.3        2.25         2.27      2.30
 
     """
-  with_tool(() => {
-    expect report_of("0@P2Kd@ABPQR`ab", "0AP2Kd@ABPXR`ab", symbols) == expected
-  })
+  with_tool(() => { expect report_of(symbols, images) == expected })
 }
 
 test "a curve's breakpoints go by their axis's decimals" with scenarios {
@@ -474,6 +534,11 @@ test "a curve's breakpoints go by their axis's decimals" with scenarios {
     enrich,0x4,u8,,0.0078125,,,4,bo@example.com,coolant,
     idle,0x8,u8,,12.5,,rpm,4,bo@example.com,coolant,1
     """
+  images = images_of("""
+    coolant: 48 64->66 80 96
+    enrich:  120 110->112 100 90
+    idle:    96 88 80 72->68
+    """)
   expected = """
     Calibration changes
       before  old.bin  12 bytes
@@ -505,9 +570,7 @@ test "a curve's breakpoints go by their axis's decimals" with scenarios {
         [3]  48   900.0  48  850.0
 
     """
-  with_tool(() => {
-    expect report_of("0@P`xndZ`XPH", "0BP`xpdZ`XPD", symbols) == expected
-  })
+  with_tool(() => { expect report_of(symbols, images) == expected })
 }
 
 test "a breakpoint that would look like another gets more places, though neither moved"
@@ -517,6 +580,10 @@ test "a breakpoint that would look like another gets more places, though neither
     lambda_axis,0x0,u8,,0.01,,,3,ann@example.com,,1
     trim,0x3,u8,,,,%,3,bo@example.com,lambda_axis,
     """
+  images = images_of("""
+    lambda_axis: 101 102 120
+    trim:        50->51 50 50
+    """)
   expected = """
     Calibration changes
       before  old.bin  6 bytes
@@ -532,7 +599,7 @@ test "a breakpoint that would look like another gets more places, though neither
         [0]  1.01      50  1.01     51
 
     """
-  with_tool(() => { expect report_of("efx222", "efx322", symbols) == expected })
+  with_tool(() => { expect report_of(symbols, images) == expected })
 }
 
 test "a float's decimals make no difference" with scenarios {
@@ -541,6 +608,10 @@ test "a float's decimals make no difference" with scenarios {
     gain,0x0,f32,big,,,,,ann@example.com,2
     limit,0x4,f16,big,,,A,,ann@example.com,3
     """
+  images = images_of("""
+    gain:  0x41424344->0x41483030
+    limit: 0x4140->0x4240
+    """)
   expected = """
     Calibration changes
       before  old.bin  6 bytes
@@ -556,7 +627,7 @@ test "a float's decimals make no difference" with scenarios {
       2.625 -> 3.125 A
 
     """
-  with_tool(() => { expect report_of("ABCDA@", "AH00B@", symbols) == expected })
+  with_tool(() => { expect report_of(symbols, images) == expected })
 }
 
 test "an overlap is refused before the images are even read" with scenarios {
@@ -686,6 +757,25 @@ test "an image that's saved as records isn't decoded as if it were raw bytes" wi
   })
 }
 
+test "an image that's text is still raw if it only mentions a record" with scenarios {
+  symbols = "{header}\nidle_speed,0,u8,,10,,rpm,,ann@example.com"
+  var images = images_of("idle_speed: 80->85")
+  mention = " end of file is :00000001FF here"
+  images.before.extend(mention)
+  images.after.extend(mention)
+  with_tool(() => {
+    expect report_of(symbols, images).ends_with("""
+      1 symbol and 0 unmapped regions changed.
+
+      == ann@example.com: 1 changed symbol ==
+
+      idle_speed: scalar, u8, at 0x00000000
+        800 -> 850 rpm
+
+      """)
+  })
+}
+
 test "records are refused whatever is around them, and so is ELF" with scenarios {
   hex = ":020000000C8072\r\n:00000001FF\r\n"
   s_records = "S10500000D48A5\r\nS9030000FC\r\n"
@@ -761,19 +851,16 @@ test "each owner of a changed symbol gets one mail, about their own" with scenar
 
 test "when a breakpoint moves, each owner who uses it is mailed once, or is named as missed"
     with scenarios {
+  symbols = """
+    {header},row_axis,column_axis
+    speed,0,u8,,,,,2,ann@example.com,,
+    spark,2,u8,,,,,2x2,bo@example.com,speed,speed
+    limit,6,u8,,,,,2,bo@example.com,speed,
+    other,8,u8,,,,,2,cy@example.com,,
+    """
+  images = images_of("speed: 97 98->66  spark: 99 100 101 102  limit: 103 104  other: 105 106")
   with_tool(() => {
-    write_file("old.bin", "abcdefghij")
-    write_file("new.bin", "aBcdefghij")
-    write_file(
-      "symbols.csv",
-      """
-        {header},row_axis,column_axis
-        speed,0,u8,,,,,2,ann@example.com,,
-        spark,2,u8,,,,,2x2,bo@example.com,speed,speed
-        limit,6,u8,,,,,2,bo@example.com,speed,
-        other,8,u8,,,,,2,cy@example.com,,
-        """,
-    )
+    write_inputs(symbols, images)
     since = checkpoint()
     ran = run_command(compare_and_mail)
     expect (ran.exit_code, ran.stderr)
@@ -811,10 +898,9 @@ test "images of different sizes are warned of in the report, in the mail and on 
 
     """
   stdout = "{start}  (past the end) -> 63 64\n"
+  symbols = "{header}\nidle_speed,0x8000,u8,,10,,rpm,,ann@example.com\n"
   with_tool(() => {
-    write_file("old.bin", "Pab")
-    write_file("new.bin", "Uabcd")
-    write_file("symbols.csv", "{header}\nidle_speed,0x8000,u8,,10,,rpm,,ann@example.com\n")
+    write_inputs(symbols, images_of("idle_speed: 80->85  unmapped: 0x6162 ->0x6364"))
     expect run_command("{compare_only} --base 0x8000")
       == CommandResult { stdout, stderr: "calexplain: {warning}" }
 
@@ -831,10 +917,9 @@ test "images of different sizes are warned of in the report, in the mail and on 
 
 test "after a rebuild, the report has every unmapped byte and a mail only counts them"
     with scenarios {
+  images = images_of("idle: 80->85  unmapped: " + "0x61->0x62 ".repeat(1001))
   with_tool(() => {
-    write_file("old.bin", "P" + "a".repeat(1001))
-    write_file("new.bin", "U" + "b".repeat(1001))
-    write_file("symbols.csv", "{header}\nidle,0x0,u8,,10,,rpm,,ann@example.com\n")
+    write_inputs("{header}\nidle,0x0,u8,,10,,rpm,,ann@example.com\n", images)
     start = """
       Calibration changes
         before  old.bin  1,002 bytes
@@ -869,7 +954,7 @@ test "nobody is mailed without a written report and a changed symbol" with scena
     expect run_command("{compare_and_mail} --no-mail") == CommandResult { stdout: expected_report }
     expect run_command("{compare_and_mail} -o missing/report.txt").exit_code == 3
 
-    write_file("new.bin", old_image + [0])
+    write_file("new.bin", revisions.before + [0])
     only_unmapped = run_command(compare_and_mail)
     expect only_unmapped.exit_code == 0 and only_unmapped.stdout.contains("0x00000008: 1 byte")
     expect only_unmapped.stderr.lines() == [
