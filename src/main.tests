@@ -49,7 +49,7 @@ const expected_report = """
 const compare_only = "old.bin new.bin -s symbols.csv --no-mail"
 const compare_and_mail = "old.bin new.bin -s symbols.csv --from tool@example.com"
 
-fn with_tool(scene: fn()) {
+pub fn with_tool(scene: fn()) {
   files: [(Str, [u8])] = [
     ("old.bin", revisions.before),
     ("new.bin", revisions.after),
@@ -77,557 +77,11 @@ fn write_inputs(symbols: Str, images: Images) {
   write_file("symbols.csv", symbols)
 }
 
-fn report_of(symbols: Str, images: Images) -> Text {
+pub fn report_of(symbols: Str, images: Images) -> Text {
   write_inputs(symbols, images)
   ran = run_command(compare_only)
   expect (ran.exit_code, ran.stderr) == (0, "")
   ran.stdout
-}
-
-test "a map's rows and columns are labeled by their breakpoints" with scenarios {
-  symbols = """
-    {header},row_axis,column_axis
-    spark,0x7,u8,,0.5,-30,deg,3x4,bo@example.com,load,speed
-    speed,0x0,u8,,100,-3200,rpm,4,ann@example.com,,
-    load,0x4,u8,,,-32,%,3,ann@example.com,,
-    """
-  images = images_of("""
-    speed: 42 52 62 72
-    load:  52 72 92
-    spark: 80 84 88 92
-           76 80 84->87 88
-           72 76 80 84
-    """)
-  expected = """
-    Calibration changes
-      before  old.bin  19 bytes
-      after   new.bin  19 bytes
-    1 symbol and 0 unmapped regions changed.
-
-    == bo@example.com: 1 changed symbol ==
-
-    spark: 3x4 map, u8, at 0x00000007-0x00000012
-      rows by load, in %
-      columns by speed, in rpm
-      1 of 12 cells changed (marked *), in deg
-      before  [1]=2000  [2]=3000  [3]=4000
-      [0]=20        12        14        16
-      [1]=40        10       *12        14
-      [2]=60         8        10        12
-       after  [1]=2000  [2]=3000  [3]=4000
-      [0]=20        12        14        16
-      [1]=40        10     *13.5        14
-      [2]=60         8        10        12
-
-    """
-  with_tool(() => { expect report_of(symbols, images) == expected })
-}
-
-test "a moved breakpoint changes each symbol that uses it, under its own owner" with scenarios {
-  symbols = """
-    {header},row_axis,column_axis
-    speed,0x0,u8,,100,-3200,rpm,4,ann@example.com,,
-    load,0x4,u8,,,-32,%,3,ann@example.com,,
-    spark,0x7,u8,,0.5,-30,deg,3x4,bo@example.com,load,speed
-    fuel,0x13,u8,,,,mg,3x4,cy@example.com,load,speed
-    boost_limit,0x1f,u8,,2,,kPa,4,cy@example.com,speed,
-    egr,0x23,u8,,,,%,3,cy@example.com,load,
-    """
-  images = images_of("""
-    speed:       42 52 62->64 72
-    load:        52 72 92
-    spark:       80 84 88 92
-                 76 80 84->87 88
-                 72 76 80 84
-    fuel:        97 98 99 100
-                 101 102 103 104
-                 105 106 107 108
-    boost_limit: 75 80 90 100
-    egr:         48 49 50
-    """)
-  expected = """
-    Calibration changes
-      before  old.bin  38 bytes
-      after   new.bin  38 bytes
-    4 symbols and 0 unmapped regions changed.
-
-    == ann@example.com: 1 changed symbol ==
-
-    speed: curve, u8, at 0x00000000-0x00000003
-      axis of 3 symbols
-      1 of 4 points changed, in rpm
-      point  before  after
-        [2]    3000   3200
-
-    == bo@example.com: 1 changed symbol ==
-
-    spark: 3x4 map, u8, at 0x00000007-0x00000012
-      rows by load, in %
-      columns by speed, in rpm: 1 of 4 breakpoints moved
-        [2] 3000 -> 3200
-      1 of 12 cells changed (marked *), in deg
-      before  [1]=2000  [2]=*3000  [3]=4000
-      [0]=20        12         14        16
-      [1]=40        10        *12        14
-      [2]=60         8         10        12
-       after  [1]=2000  [2]=*3200  [3]=4000
-      [0]=20        12         14        16
-      [1]=40        10      *13.5        14
-      [2]=60         8         10        12
-
-    == cy@example.com: 2 changed symbols ==
-
-    fuel: 3x4 map, u8, at 0x00000013-0x0000001e
-      rows by load, in %
-      columns by speed, in rpm: 1 of 4 breakpoints moved
-        [2] 3000 -> 3200
-      0 of 12 cells changed
-
-    boost_limit: curve, u8, at 0x0000001f-0x00000022
-      points by speed, in rpm: 1 of 4 breakpoints moved
-        [2] 3000 -> 3200
-      0 of 4 points changed
-
-    """
-  with_tool(() => { expect report_of(symbols, images) == expected })
-}
-
-test "a heading with a space names its column, and a note may have several lines" with scenarios {
-  symbols = """
-    {header},Row Axis,note
-    speed,0x0,u8,,100,-3200,rpm,4,ann@example.com,,"Shared by boost, spark and fuel.
-    Ask first."
-    boost_limit,0x4,u8,,2,,kPa,4,cy@example.com,speed,
-    """
-  images = images_of("""
-    speed:       42 52 62->64 72
-    boost_limit: 75 80 90 100
-    """)
-  expected = """
-    Calibration changes
-      before  old.bin  8 bytes
-      after   new.bin  8 bytes
-    2 symbols and 0 unmapped regions changed.
-
-    == ann@example.com: 1 changed symbol ==
-
-    speed: curve, u8, at 0x00000000-0x00000003
-      axis of 1 symbol
-      1 of 4 points changed, in rpm
-      point  before  after
-        [2]    3000   3200
-
-    == cy@example.com: 1 changed symbol ==
-
-    boost_limit: curve, u8, at 0x00000004-0x00000007
-      points by speed, in rpm: 1 of 4 breakpoints moved
-        [2] 3000 -> 3200
-      0 of 4 points changed
-
-    """
-  with_tool(() => { expect report_of(symbols, images) == expected })
-}
-
-test "a map may have one axis twice, or only one" with scenarios {
-  symbols = """
-    {header},row_axis,column_axis
-    gear,0x0,u8,,,-48,,6,ann@example.com,,
-    shift_time,0x6,u8,,10,,ms,6x6,ann@example.com,gear,gear
-    clutch,0x2a,u8,,,,,1x6,bo@example.com,,gear
-    """
-  images = images_of("""
-    gear:       49 50 51 52 53 54->55
-    shift_time: 50->51 50 50 50 50 50
-                50 50 50 50 50 50
-                50 50 50 50 50 50
-                50 50 50 50 50 50
-                50 50 50 50 50 50
-                50 50 50 50 50 50->52
-    clutch:     97->98 97 97 97 97 97
-    """)
-  expected = """
-    Calibration changes
-      before  old.bin  48 bytes
-      after   new.bin  48 bytes
-    3 symbols and 0 unmapped regions changed.
-
-    == ann@example.com: 2 changed symbols ==
-
-    gear: curve, u8, at 0x00000000-0x00000005
-      axis of 2 symbols
-      1 of 6 points changed
-      point  before  after
-        [5]       6      7
-
-    shift_time: 6x6 map, u8, at 0x00000006-0x00000029
-      rows by gear: 1 of 6 breakpoints moved
-        [5] 6 -> 7
-      columns by gear: 1 of 6 breakpoints moved
-        [5] 6 -> 7
-      2 of 36 cells changed (marked *), in ms
-      before  [0]=1  [1]=2  ..  [4]=5  [5]=*6
-       [0]=1   *500    500  ..    500     500
-       [1]=2    500    500  ..    500     500
-          ..
-       [4]=5    500    500  ..    500     500
-      [5]=*6    500    500  ..    500    *500
-       after  [0]=1  [1]=2  ..  [4]=5  [5]=*7
-       [0]=1   *510    500  ..    500     500
-       [1]=2    500    500  ..    500     500
-          ..
-       [4]=5    500    500  ..    500     500
-      [5]=*7    500    500  ..    500    *520
-
-    == bo@example.com: 1 changed symbol ==
-
-    clutch: 1x6 map, u8, at 0x0000002a-0x0000002f
-      columns by gear: 1 of 6 breakpoints moved
-        [5] 6 -> 7
-      1 of 6 cells changed (marked *)
-      before  [0]=1  [1]=2
-         [0]    *97     97
-       after  [0]=1  [1]=2
-         [0]    *98     97
-
-    """
-  with_tool(() => { expect report_of(symbols, images) == expected })
-}
-
-test "an axis with a mistyped breakpoint is out of order, and one that falls isn't" with scenarios {
-  symbols = """
-    {header},row_axis
-    speed,0x0,u8,,100,-3200,rpm,4,ann@example.com,
-    sensor,0x4,u8,,-1,100,,3,ann@example.com,
-    flow,0x7,f16,big,,,g/s,2,ann@example.com,
-    limit,0xb,u8,,,,,4,bo@example.com,speed
-    temperature,0xf,u8,,,,,3,bo@example.com,sensor
-    gain,0x12,u8,,,,,2,bo@example.com,flow
-    """
-  images = images_of("""
-    speed:       42 52 62->77 72
-    sensor:      65 90->80 80
-    flow:        0x3c20 0x4020->0x7e20
-    limit:       97 97 97 97
-    temperature: 98 98 98
-    gain:        99 99
-    """)
-  expected = """
-    Calibration changes
-      before  old.bin  20 bytes
-      after   new.bin  20 bytes
-    6 symbols and 0 unmapped regions changed.
-
-    == ann@example.com: 3 changed symbols ==
-
-    speed: curve, u8, at 0x00000000-0x00000003
-      axis of 1 symbol, out of order in the after image
-      1 of 4 points changed, in rpm
-      point  before  after
-        [2]    3000   4500
-
-    sensor: curve, u8, at 0x00000004-0x00000006
-      axis of 1 symbol
-      1 of 3 points changed
-      point  before  after
-        [1]      10     20
-
-    flow: curve, f16 big-endian, at 0x00000007-0x0000000a
-      axis of 1 symbol, out of order in the after image
-      1 of 2 points changed, in g/s
-      point  before        after
-        [1]   2.063  NaN(0x7e20)
-
-    == bo@example.com: 3 changed symbols ==
-
-    limit: curve, u8, at 0x0000000b-0x0000000e
-      points by speed, in rpm: 1 of 4 breakpoints moved
-        [2] 3000 -> 4500
-      0 of 4 points changed
-
-    temperature: curve, u8, at 0x0000000f-0x00000011
-      points by sensor: 1 of 3 breakpoints moved
-        [1] 10 -> 20
-      0 of 3 points changed
-
-    gain: curve, u8, at 0x00000012-0x00000013
-      points by flow, in g/s: 1 of 2 breakpoints moved
-        [1] 2.063 -> NaN(0x7e20)
-      0 of 2 points changed
-
-    """
-  with_tool(() => { expect report_of(symbols, images) == expected })
-}
-
-test "each symbol is rounded to its own decimals, unless they're blank" with scenarios {
-  symbols = """
-    {header},decimals
-    throttle,0x0,u16,big,0.00152587890625,,%,,ann@example.com,3
-    pedal,0x2,u16,big,0.00152587890625,,%,,ann@example.com,
-    advance,0x4,u8,,0.5,-20,deg,,ann@example.com,2
-    boost,0x5,u8,,2.5,,kPa,,bo@example.com,0
-    gear,0x6,u8,,,,,,bo@example.com,0
-    battery,0x7,u8,,0.1,,V,,bo@example.com,1
-    """
-  images = images_of("""
-    throttle: 0x6741->0x685a
-    pedal:    0x6741->0x685a
-    advance:  65->68
-    boost:    65->66
-    gear:     65->66
-    battery:  120->125
-    """)
-  expected = """
-    Calibration changes
-      before  old.bin  8 bytes
-      after   new.bin  8 bytes
-    6 symbols and 0 unmapped regions changed.
-
-    == ann@example.com: 3 changed symbols ==
-
-    throttle: scalar, u16 big-endian, at 0x00000000-0x00000001
-      40.334 -> 40.762 %
-
-    pedal: scalar, u16 big-endian, at 0x00000002-0x00000003
-      40.33355712890625 -> 40.7623291015625 %
-
-    advance: scalar, u8, at 0x00000004
-      12.50 -> 14.00 deg
-
-    == bo@example.com: 3 changed symbols ==
-
-    boost: scalar, u8, at 0x00000005
-      163 -> 165 kPa
-
-    gear: scalar, u8, at 0x00000006
-      65 -> 66
-
-    battery: scalar, u8, at 0x00000007
-      12.0 -> 12.5 V
-
-    """
-  with_tool(() => { expect report_of(symbols, images) == expected })
-}
-
-test "a tie goes away from zero, and a zero has no sign" with scenarios {
-  symbols = """
-    {header},decimals
-    up,0x0,u8,,0.015,,,,ann@example.com,2
-    down,0x1,i8,,-0.015,,,,ann@example.com,2
-    trim,0x2,u8,,0.125,-8.129,,,ann@example.com,2
-    carry,0x3,u8,,0.147,,,,ann@example.com,2
-    whole,0x4,u8,,,-65.5,,,ann@example.com,0
-    """
-  images = images_of("""
-    up:    67->69
-    down:  67->69
-    trim:  65->64
-    carry: 68->69
-    whole: 65->66
-    """)
-  expected = """
-    Calibration changes
-      before  old.bin  5 bytes
-      after   new.bin  5 bytes
-    5 symbols and 0 unmapped regions changed.
-
-    == ann@example.com: 5 changed symbols ==
-
-    up: scalar, u8, at 0x00000000
-      1.01 -> 1.04
-
-    down: scalar, i8, at 0x00000001
-      -1.01 -> -1.04
-
-    trim: scalar, u8, at 0x00000002
-      0.00 -> -0.13
-
-    carry: scalar, u8, at 0x00000003
-      10.00 -> 10.14
-
-    whole: scalar, u8, at 0x00000004
-      -1 -> 1
-
-    """
-  with_tool(() => { expect report_of(symbols, images) == expected })
-}
-
-test "a wide integer is rounded from its exact value" with scenarios {
-  symbols = """
-    {header},decimals
-    odometer,0x0,u64,big,0.015,,km,,ann@example.com,2
-    fine,0x8,i32,little,9.31322574615478515625e-10,-1,,,ann@example.com,15
-    """
-  images = images_of("""
-    odometer: 0x7a7a7a7a7a7a7a61->0x7a7a7a7a7a7a7a62
-    fine:     0x41424344->0x41424345
-    """)
-  expected = """
-    Calibration changes
-      before  old.bin  12 bytes
-      after   new.bin  12 bytes
-    2 symbols and 0 unmapped regions changed.
-
-    == ann@example.com: 2 changed symbols ==
-
-    odometer: scalar, u64 big-endian, at 0x00000000-0x00000007
-      132382516293680311.22 -> 132382516293680311.23 km
-
-    fine: scalar, i32 little-endian, at 0x00000008-0x0000000b
-      0.066605151630938 -> 0.082230151630938
-
-    """
-  with_tool(() => { expect report_of(symbols, images) == expected })
-}
-
-test "a grid's cells go by the map's decimals, and its labels by their axes'" with scenarios {
-  symbols = """
-    {header},row_axis,column_axis,decimals
-    load,0x0,u8,,0.390625,,%,3,ann@example.com,,,1
-    speed,0x3,u8,,40.25,,rpm,3,ann@example.com,,,
-    spark,0x6,u8,,0.0234375,,deg,3x3,bo@example.com,load,speed,2
-    """
-  images = images_of("""
-    load:  48 64->65 80
-    speed: 50 75 100
-    spark: 64 65 66
-           80 81->88 82
-           96 97 98
-    """)
-  expected = """
-    Calibration changes
-      before  old.bin  15 bytes
-      after   new.bin  15 bytes
-    2 symbols and 0 unmapped regions changed.
-
-    == ann@example.com: 1 changed symbol ==
-
-    load: curve, u8, at 0x00000000-0x00000002
-      axis of 1 symbol
-      1 of 3 points changed, in %
-      point  before  after
-        [1]    25.0   25.4
-
-    == bo@example.com: 1 changed symbol ==
-
-    spark: 3x3 map, u8, at 0x00000006-0x0000000e
-      rows by load, in %: 1 of 3 breakpoints moved
-        [1] 25.0 -> 25.4
-      columns by speed, in rpm
-      1 of 9 cells changed (marked *), in deg
-         before  [0]=2012.5  [1]=3018.75  [2]=4025
-       [0]=18.8        1.50         1.52      1.55
-      [1]=*25.0        1.88        *1.90      1.92
-       [2]=31.3        2.25         2.27      2.30
-          after  [0]=2012.5  [1]=3018.75  [2]=4025
-       [0]=18.8        1.50         1.52      1.55
-      [1]=*25.4        1.88        *2.06      1.92
-       [2]=31.3        2.25         2.27      2.30
-
-    """
-  with_tool(() => { expect report_of(symbols, images) == expected })
-}
-
-test "a curve's breakpoints go by their axis's decimals" with scenarios {
-  symbols = """
-    {header},row_axis,decimals
-    coolant,0x0,u8,,1.75,-120,C,4,ann@example.com,,0
-    enrich,0x4,u8,,0.0078125,,,4,bo@example.com,coolant,
-    idle,0x8,u8,,12.5,,rpm,4,bo@example.com,coolant,1
-    """
-  images = images_of("""
-    coolant: 48 64->66 80 96
-    enrich:  120 110->112 100 90
-    idle:    96 88 80 72->68
-    """)
-  expected = """
-    Calibration changes
-      before  old.bin  12 bytes
-      after   new.bin  12 bytes
-    3 symbols and 0 unmapped regions changed.
-
-    == ann@example.com: 1 changed symbol ==
-
-    coolant: curve, u8, at 0x00000000-0x00000003
-      axis of 2 symbols
-      1 of 4 points changed, in C
-      point  before  after
-        [1]      -8     -5
-
-    == bo@example.com: 2 changed symbols ==
-
-    enrich: curve, u8, at 0x00000004-0x00000007
-      points by coolant, in C: 1 of 4 breakpoints moved
-        [1] -8 -> -5
-      1 of 4 points changed
-      point   at    before   at  after
-        [1]  *-8  0.859375  *-5  0.875
-
-    idle: curve, u8, at 0x00000008-0x0000000b
-      points by coolant, in C: 1 of 4 breakpoints moved
-        [1] -8 -> -5
-      1 of 4 points changed, in rpm
-      point  at  before  at  after
-        [3]  48   900.0  48  850.0
-
-    """
-  with_tool(() => { expect report_of(symbols, images) == expected })
-}
-
-test "a breakpoint that would look like another gets more places, though neither moved"
-    with scenarios {
-  symbols = """
-    {header},row_axis,decimals
-    lambda_axis,0x0,u8,,0.01,,,3,ann@example.com,,1
-    trim,0x3,u8,,,,%,3,bo@example.com,lambda_axis,
-    """
-  images = images_of("""
-    lambda_axis: 101 102 120
-    trim:        50->51 50 50
-    """)
-  expected = """
-    Calibration changes
-      before  old.bin  6 bytes
-      after   new.bin  6 bytes
-    1 symbol and 0 unmapped regions changed.
-
-    == bo@example.com: 1 changed symbol ==
-
-    trim: curve, u8, at 0x00000003-0x00000005
-      points by lambda_axis
-      1 of 3 points changed, in %
-      point    at  before    at  after
-        [0]  1.01      50  1.01     51
-
-    """
-  with_tool(() => { expect report_of(symbols, images) == expected })
-}
-
-test "a float's decimals make no difference" with scenarios {
-  symbols = """
-    {header},decimals
-    gain,0x0,f32,big,,,,,ann@example.com,2
-    limit,0x4,f16,big,,,A,,ann@example.com,3
-    """
-  images = images_of("""
-    gain:  0x41424344->0x41483030
-    limit: 0x4140->0x4240
-    """)
-  expected = """
-    Calibration changes
-      before  old.bin  6 bytes
-      after   new.bin  6 bytes
-    2 symbols and 0 unmapped regions changed.
-
-    == ann@example.com: 2 changed symbols ==
-
-    gain: scalar, f32 big-endian, at 0x00000000-0x00000003
-      12.141422 -> 12.511765
-
-    limit: scalar, f16 big-endian, at 0x00000004-0x00000005
-      2.625 -> 3.125 A
-
-    """
-  with_tool(() => { expect report_of(symbols, images) == expected })
 }
 
 test "an overlap is refused before the images are even read" with scenarios {
