@@ -3,11 +3,10 @@ import server/scenarios {
   CommandResult, PeerResponse, check_all_or_nothing, checkpoint, mail_relay_address, set_peer,
   read_file, remove_file, run_command, write_file,
 }
-import decoding/record_writer { RecordStyle, as_records }
 import decoding/sample_images { images_of }
 import symbols/sample_table { header }
 
-const symbols_csv = """
+pub const symbols_csv = """
   {header}
   idle_speed,0,u16,big,0.25,0,rpm,,ann@example.com
   warmup,2,f16,little,,,,2,bo@example.com
@@ -46,8 +45,8 @@ const expected_report = """
 
   """
 
-const compare_only = "old.bin new.bin -s symbols.csv --no-mail"
-const compare_and_mail = "old.bin new.bin -s symbols.csv --from tool@example.com"
+pub const compare_only = "old.bin new.bin -s symbols.csv --no-mail"
+pub const compare_and_mail = "old.bin new.bin -s symbols.csv --from tool@example.com"
 
 pub fn with_tool(scene: fn()) {
   files: [(Str, [u8])] = [
@@ -59,7 +58,7 @@ pub fn with_tool(scene: fn()) {
   scenarios.run(main, autostart: false, settings: settings, files: files, scene)
 }
 
-fn refused(message: Str) -> CommandResult {
+pub fn refused(message: Str) -> CommandResult {
   CommandResult { exit_code: 2, stderr: "calexplain: {message}\n" }
 }
 
@@ -82,72 +81,6 @@ pub fn report_of(symbols: Str, images: Images) -> Text {
   ran = run_command(compare_only)
   expect (ran.exit_code, ran.stderr) == (0, "")
   ran.stdout
-}
-
-test "an overlap is refused before the images are even read" with scenarios {
-  with_tool(() => {
-    write_file("symbols.csv", "{symbols_csv}\nstray,5,u8,,,,,,ann@example.com")
-    remove_file("old.bin")
-    expect run_command(compare_only)
-      == refused("symbols.csv: warmup (0x00000002-0x00000005) overlaps stray (0x00000005)")
-  })
-}
-
-test "a wrong axis is refused before the images are even read" with scenarios {
-  start = """
-    {header},row_axis,column_axis
-    speed,0x0,u8,,100,-3200,rpm,4,ann@example.com,,
-    boost_limit,0x4,u8,,2,,kPa,4,cy@example.com,speed,
-    """
-  with_tool(() => {
-    remove_file("old.bin")
-    write_file("symbols.csv", "{start}\nspark,0x8,u8,,0.5,-30,deg,3x4,bo@example.com,speed,speed")
-    expect run_command(compare_and_mail) == refused(
-      "symbols.csv: spark can't have speed as its row_axis: that has 4 points, and needs 3"
-    )
-
-    write_file("symbols.csv", "{start}\nwastegate,0x8,u8,,,,%,4,cy@example.com,Speed,")
-    expect run_command(compare_only)
-      == refused("symbols.csv: wastegate can't have Speed as its row_axis: no symbol has that name")
-
-    write_file("symbols.csv", "{start}\nwastegate,0x8,u8,,,,%,4,cy@example.com,boost_limit,")
-    expect run_command(compare_only) == refused(
-      "symbols.csv: wastegate can't have boost_limit as its row_axis: that names an axis itself"
-    )
-
-    // No name has a control character, and none reaches the terminal.
-    write_file("symbols.csv", "{start}\nwastegate,0x8,u8,,,,%,4,cy@example.com,\u{1b}[2Jspeed,")
-    ran = run_command(compare_only)
-    expect ran.exit_code == 2 and ran.stderr.contains("wastegate") and not ran.stderr.has(0x1b)
-  })
-}
-
-test "a wrong decimals is refused by its line and column" with scenarios {
-  start = "{header},decimals\nidle,0x0,u8,,,,rpm,,ann@example.com,"
-  should = "decimals should be nothing, or a whole number from 0 to 15"
-  with_tool(() => {
-    write_file("symbols.csv", "{start}16\n")
-    expect run_command(compare_and_mail) == refused("symbols.csv: line 2: {should}, but is \"16\"")
-
-    write_file("symbols.csv", "{start}\ngain,0x1,f16,big,,,,,ann@example.com,2.0\n")
-    expect run_command(compare_only) == refused("symbols.csv: line 3: {should}, but is \"2.0\"")
-  })
-}
-
-test "ditto marks that swallow a row are refused by the line where they start" with scenarios {
-  symbols = """
-    {header},note
-    idle_speed,0x0,u8,,10,,rpm,,ann@example.com,see the plan
-    boost_limit,0x1,u8,,2,,kPa,,cy@example.com,"
-    throttle_limit,0x2,u8,,,,%,,cy@example.com,"
-
-    """
-  with_tool(() => {
-    write_file("symbols.csv", symbols)
-    expect run_command(compare_and_mail) == refused(
-      "symbols.csv: line 3: a cell runs over several lines, and seems to hold another row. A stray quote may be the cause"
-    )
-  })
 }
 
 test "an option with a value can't be given twice, however it's spelled" with scenarios {
@@ -197,82 +130,6 @@ test "inputs that don't go together are refused" with scenarios {
 
     remove_file("new.bin")
     expect run_command(compare_only) == refused("\"new.bin\": no such file or folder")
-  })
-}
-
-test "an image that's saved as records isn't decoded as if it were raw bytes" with scenarios {
-  advice = "and not raw bytes. Convert it first, as objcopy -O binary does"
-  with_tool(() => {
-    write_file("new.bin", ":080000000D48003C8041BB7B70\r\n:00000001FF\r\n")
-    expect run_command(compare_and_mail) == refused("new.bin is Intel HEX, {advice}")
-
-    write_file("old.bin", "S10B00000C80003C0040AA7BC7\r\nS9030000FC\r\n")
-    expect run_command(compare_and_mail) == refused("old.bin is Motorola S-records, {advice}")
-  })
-}
-
-test "an image that's text is still raw if it only mentions a record" with scenarios {
-  symbols = "{header}\nidle_speed,0,u8,,10,,rpm,,ann@example.com"
-  var images = images_of("idle_speed: 80->85")
-  mention = " end of file is :00000001FF here"
-  images.before.extend(mention)
-  images.after.extend(mention)
-  with_tool(() => {
-    expect report_of(symbols, images).ends_with("""
-      1 symbol and 0 unmapped regions changed.
-
-      == ann@example.com: 1 changed symbol ==
-
-      idle_speed: scalar, u8, at 0x00000000
-        800 -> 850 rpm
-
-      """)
-  })
-}
-
-test "records are refused whatever is around them, and so is ELF" with scenarios {
-  hex = ":020000000C8072\r\n:00000001FF\r\n"
-  s_records = "S10500000D48A5\r\nS9030000FC\r\n"
-  (records, title) = each((hex, "Intel HEX"), (s_records, "Motorola S-records"))
-  files: [(List<u8>, Str)] = [
-    (concat([records.replace("\n", "")]), title),
-    (concat([records.replace("\r\n", "")]), title),
-    (concat([[0xff, 0xfe], records.bytes.flat_map(byte => [byte, 0])]), title),
-    (concat(["; J", [0xf6], "rg\r\n", records]), title),
-    (concat([records, [0; 500]]), title),
-    (concat([records, [0xff; 500]]), title),
-    (concat(["\u{7f}ELF0 rest"]), "ELF"),
-  ]
-  (contents, format) = files[each(0..files.size)]
-  advice = "and not raw bytes. Convert it first, as objcopy -O binary does"
-  with_tool(() => {
-    since = checkpoint()
-    write_file("new.bin", contents)
-    expect run_command("{compare_and_mail} -o report.txt")
-      == refused("new.bin is {format}, {advice}")
-    expect read_file("report.txt") is none and since.outgoing_calls("MAIL").is_empty()
-  })
-}
-
-test "any image is compared as raw bytes, and refused as records" (
-  image: [u8; 40],
-  style: RecordStyle,
-  is_before: Bool,
-) with scenarios {
-  name = if is_before { "old.bin" } else { "new.bin" }
-  with_tool(() => {
-    write_file(name, image)
-    expect run_command(compare_only).exit_code == 0
-
-    records = as_records(style, image)
-    write_file(name, records)
-    ran = run_command(compare_only)
-    expect (ran.exit_code, ran.stdout) == (2, "")
-    expect ran.stderr.contains("{name} is {style.title()}")
-
-    // Firmware may have records among its strings.
-    write_file(name, concat([image, "\n", records, "\n", [0], List.filled(records.size, u8(0x90))]))
-    expect run_command(compare_only).exit_code == 0
   })
 }
 
