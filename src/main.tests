@@ -1,5 +1,5 @@
-// Runs the real main on a simulated machine. The tests here are about the options and the report's
-// file, and those in end_to_end/ use the same helpers for the rest.
+// Runs the real main on a simulated machine. The tests here are about the options and the files
+// that they name, and those in end_to_end/ use the same helpers for the rest.
 import server/scenarios {
   CommandResult, check_all_or_nothing, checkpoint, mail_relay_address, read_file, remove_file,
   run_command, write_file,
@@ -142,5 +142,15 @@ test "inputs that don't go together are refused" with scenarios {
 
     remove_file("new.bin")
     expect run_command(compare_only) == refused("\"new.bin\": no such file or folder")
+  })
+}
+
+test "a symbol that the after image cuts short is refused" with scenarios {
+  symbols = "{header}\nlimit,0x8002,u16,big,,,,,ann@example.com\n"
+  with_tool(() => {
+    write_inputs(symbols, images_of("unmapped: 0x6162  limit: 0x6364->0x63"))
+    expect run_command("{compare_only} --base 0x8000") == refused(
+      "limit (0x00008002-0x00008003) doesn't fit in the after image (0x00008000-0x00008002)"
+    )
   })
 }

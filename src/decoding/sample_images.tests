@@ -5,7 +5,7 @@ import codec
 import ./images { Images }
 
 // Each word is a byte in decimal, or several bytes in hex after 0x, in the order they're stored.
-// `62->64` is a change, and `->64` is only in the after image. A word such as `speed:` is a label.
+// `62->64` is a change, and `62->` or `->64` is in only one image. A word like `speed:` is a label.
 pub fn images_of(text: Str) -> Images {
   var images = Images { base: 0, before: [], after: [] }
   for word in text.words() {

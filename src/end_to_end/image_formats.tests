@@ -17,6 +17,13 @@ test "an image that's saved as records isn't decoded as if it were raw bytes" wi
   })
 }
 
+test "text that's mostly comment is refused if a record has a line of its own" with scenarios {
+  with_tool(() => {
+    write_file("new.bin", "; This comment is far longer than the only record.\r:00000001FF\r")
+    expect run_command(compare_only) == refused("new.bin is Intel HEX, {advice}")
+  })
+}
+
 test "an image that's text is still raw if it only mentions a record" with scenarios {
   symbols = "{header}\nidle_speed,0,u8,,10,,rpm,,ann@example.com"
   var images = images_of("idle_speed: 80->85")

@@ -12,6 +12,28 @@ test "an overlap is refused before the images are even read" with scenarios {
   })
 }
 
+test "a symbol on a map's last byte is an overlap" with scenarios {
+  symbols = """
+    {header}
+    spark,0x0,u16,big,,,,2x2,ann@example.com
+    stray,0x7,u8,,,,,,ann@example.com
+    """
+  with_tool(() => {
+    write_file("symbols.csv", symbols)
+    expect run_command(compare_only)
+      == refused("symbols.csv: spark (0x00000000-0x00000007) overlaps stray (0x00000007)")
+  })
+}
+
+test "two spellings of one heading are refused by the column's name" with scenarios {
+  symbols = "{header},row axis,Row-Axis\nidle_speed,0x0,u8,,10,,rpm,,ann@example.com,,\n"
+  with_tool(() => {
+    write_file("symbols.csv", symbols)
+    expect run_command(compare_only)
+      == refused("symbols.csv: the header has more than one column called row_axis")
+  })
+}
+
 test "a wrong axis is refused before the images are even read" with scenarios {
   start = """
     {header},row_axis,column_axis
@@ -53,6 +75,9 @@ test "a wrong decimals is refused by its line and column" with scenarios {
   })
 }
 
+const swallowed_row =
+  "a cell runs over several lines, and seems to hold another row. A stray quote may be the cause"
+
 test "ditto marks that swallow a row are refused by the line where they start" with scenarios {
   symbols = """
     {header},note
@@ -63,8 +88,18 @@ test "ditto marks that swallow a row are refused by the line where they start" w
     """
   with_tool(() => {
     write_file("symbols.csv", symbols)
-    expect run_command(compare_and_mail) == refused(
-      "symbols.csv: line 3: a cell runs over several lines, and seems to hold another row. A stray quote may be the cause"
-    )
+    expect run_command(compare_and_mail) == refused("symbols.csv: line 3: {swallowed_row}")
+  })
+}
+
+test "a header that swallows a row is refused too" with scenarios {
+  symbols = """
+    {header},note,"
+    idle_speed,0x0,u8,,10,,rpm,,ann@example.com,",ok
+
+    """
+  with_tool(() => {
+    write_file("symbols.csv", symbols)
+    expect run_command(compare_only) == refused("symbols.csv: line 1: {swallowed_row}")
   })
 }

@@ -248,6 +248,44 @@ test "a breakpoint that would look like another gets more places, though neither
   with_tool(() => { expect report_of(symbols, images) == expected })
 }
 
+test "values that would look alike get more places, even in another block of a grid"
+    with scenarios {
+  symbols = """
+    {header},decimals
+    fuel,0x0,u8,,0.01,,mg,1x12,ann@example.com,1
+    lambda,0xc,u8,,0.001,0.936,,,ann@example.com,2
+    """
+  images = images_of("""
+    fuel:   40 50->51 60 70 80->90 90 100 110->120 120 40 50->60 60
+    lambda: 65->68
+    """)
+  expected = """
+    Calibration changes
+      before  old.bin  13 bytes
+      after   new.bin  13 bytes
+    2 symbols and 0 unmapped regions changed.
+
+    == ann@example.com: 2 changed symbols ==
+
+    fuel: 1x12 map, u8, at 0x00000000-0x0000000b
+      4 of 12 cells changed (marked *), in mg
+      before  [0]    [1]  [2]  [3]   [4]  [5]  [6]   [7]
+         [0]  0.4  *0.50  0.6  0.7  *0.8  0.9  1.0  *1.1
+       after  [0]    [1]  [2]  [3]   [4]  [5]  [6]   [7]
+         [0]  0.4  *0.51  0.6  0.7  *0.9  0.9  1.0  *1.2
+
+      before  [8]  [9]   [10]  [11]
+         [0]  1.2  0.4  *0.50   0.6
+       after  [8]  [9]   [10]  [11]
+         [0]  1.2  0.4   *0.6   0.6
+
+    lambda: scalar, u8, at 0x0000000c
+      1.001 -> 1.004
+
+    """
+  with_tool(() => { expect report_of(symbols, images) == expected })
+}
+
 test "a float's decimals make no difference" with scenarios {
   symbols = """
     {header},decimals
