@@ -1,24 +1,27 @@
-import comparing/comparison { compare }
+import comparing/sample_comparison { compared }
 import decoding/images { Images }
-import symbols/table_file
+import decoding/sample_images { images_of }
+import symbols/sample_table { header }
 
-fn explained(row: Str, before: [u8], after: [u8]) -> Text {
-  symbol_table =
-    table_file.parse("name,address,type,order,factor,offset,units,axes,owner\n{row},a@b.c")
-  compared = compare(symbol_table, Images { base: 0, before, after })
-  explain(compared, compared.changed[0])
+// Returns the entry of each changed symbol, in order of address.
+fn entries(symbols: Str, images: Images) -> List<Text> {
+  comparison = compared(symbols, images)
+  comparison.changed.map(symbol => explain(comparison, symbol))
 }
 
+// Returns the entry of a table's only symbol, whose row is given without its owner.
+fn entry(row: Str, images: Images) -> Text { entries("{header}\n{row},a@b.c", images)[0] }
+
 test "a scalar moves from one physical value to another" {
-  expect explained("idle,0,u16,little,0.25,0,rpm,", [0x80, 0x0c], [0x49, 0x0d])
+  expect entry("idle,0,u16,little,0.25,0,rpm,", images_of("0x800c->0x490d"))
     == "idle: scalar, u16 little-endian, at 0x00000000-0x00000001\n  800 -> 850.25 rpm\n"
-  expect explained("trim,0,i8,,,,,", [1], [0xff]) == "trim: scalar, i8, at 0x00000000\n  1 -> -1\n"
+  expect entry("trim,0,i8,,,,,", images_of("0x01->0xff"))
+    == "trim: scalar, i8, at 0x00000000\n  1 -> -1\n"
 }
 
 test "a curve lists its changed points" {
-  before: [u8] = [0x3c, 0, 0x3e, 0, 0x40, 0]
-  after: [u8] = [0x3a, 0, 0x3e, 0, 0x41, 0x40]
-  expect explained("warmup,0,f16,big,100,0,%,3", before, after) == """
+  images = images_of("0x3c00->0x3a00 0x3e00 0x4000->0x4140")
+  expect entry("warmup,0,f16,big,100,0,%,3", images) == """
     warmup: curve, f16 big-endian, at 0x00000000-0x00000005
       2 of 3 points changed, in %
       point  before  after
@@ -29,7 +32,7 @@ test "a curve lists its changed points" {
 }
 
 test "a map is stored a row at a time" {
-  expect explained("spark,0,u8,,0.5,-1,deg,2x3", [0, 1, 2, 3, 4, 5], [0, 1, 2, 9, 4, 5]) == """
+  expect entry("spark,0,u8,,0.5,-1,deg,2x3", images_of("0 1 2  3->9 4 5")) == """
     spark: 2x3 map, u8, at 0x00000000-0x00000005
       1 of 6 cells changed (marked *), in deg
       before   [0]   [1]
@@ -42,22 +45,21 @@ test "a map is stored a row at a time" {
     """
 }
 
-fn scalar_line(row: Str, before: [u8], after: [u8]) -> Text {
-  explained(row, before, after).lines()[1].trim()
-}
+fn scalar_line(row: Str, change: Str) -> Text { entry(row, images_of(change)).lines()[1].trim() }
 
 test scalar_line {
-  "rail_gain,0,f16,big,1024,,counts,", "< ", "<!"           => "1056 -> 1057 counts"
-  "odometer_trim,0,f32,big,,-2686459904,m,", "O   ", "O  !" => "0 -> 256 m"
-  "tripled,0,f32,big,3,,V,", "AK33", "AK34"                 => "38.1 -> 38.100002 V"
-  "zeroed,0,f32,little,,-12.7,V,", "33KA", "43KA"           => "0 -> 0.000001 V"
-  "tie,0,f16,big,-1,,,", "\\!", "\\#"                       => "-264.3 -> -264.8"
-  "halfway,0,f16,big,,0.5,,", "d ", "d!"                    => "1056.5 -> 1057.5"
-  "count,0,u16,big,0.00152587890625,,%,", "gz", "g\{"       => "40.4205322265625 -> 40.42205810546875 %"
+  "rail_gain,0,f16,big,1024,,counts,", "0x3c20->0x3c21"               => "1056 -> 1057 counts"
+  "odometer_trim,0,f32,big,,-2686459904,m,", "0x4f202020->0x4f202021" => "0 -> 256 m"
+  "tripled,0,f32,big,3,,V,", "0x414b3333->0x414b3334"                 => "38.1 -> 38.100002 V"
+  "zeroed,0,f32,little,,-12.7,V,", "0x33334b41->0x34334b41"           => "0 -> 0.000001 V"
+  "tie,0,f16,big,-1,,,", "0x5c21->0x5c23"                             => "-264.3 -> -264.8"
+  "halfway,0,f16,big,,0.5,,", "0x6420->0x6421"                        => "1056.5 -> 1057.5"
+  "count,0,u16,big,0.00152587890625,,%,", "0x677a->0x677b"            => "40.4205322265625 -> 40.42205810546875 %"
 }
 
 test "points and cells that are floats are rounded as scalars are" {
-  expect explained("afr_target,0,f16,little,,,,3", "f.ZK\{\{", "ZKf.z\{") == """
+  points = images_of("0x662e->0x5a4b 0x5a4b->0x662e 0x7b7b->0x7a7b")
+  expect entry("afr_target,0,f16,little,,,,3", points) == """
     afr_target: curve, f16 little-endian, at 0x00000000-0x00000005
       3 of 3 points changed
       point  before  after
@@ -66,7 +68,8 @@ test "points and cells that are floats are rounded as scalars are" {
         [2]   61280  61248
 
     """
-  expect explained("duty,0,f16,big,100,,%,2x2", "8R9R:R;R", "8R9S:R;R") == """
+  cells = images_of("0x3852 0x3952->0x3953 0x3a52 0x3b52")
+  expect entry("duty,0,f16,big,100,,%,2x2", cells) == """
     duty: 2x2 map, f16 big-endian, at 0x00000000-0x00000007
       1 of 4 cells changed (marked *), in %
       before  [0]     [1]
@@ -81,23 +84,44 @@ test "points and cells that are floats are rounded as scalars are" {
 
 type SmallAxis = Int where 1 <= it <= 12
 
-// The value at each index is that index, and a changed one has 100 added.
-fn explained_changes(axes: Str, size: Int, changed: [Int]) -> Text {
-  before = List.filled_by(size, at => u8(at))
-  after = List.filled_by(size, at => u8(if changed.has(at) { at + 100 } else { at }))
-  explained("s,0,u8,,,,,{axes}", before, after)
+// A symbol's elements. Each holds its own index, and a changed one has 100 added.
+data Elements { size: Int, changed: List<Int> }
+
+// Any drawn bytes will do as `picks`, which choose the elements that change.
+fn Elements.of(size: Int, picks: [u8]) -> Elements {
+  Elements { size, changed: Set.of(picks.map(pick => Int(pick) % size)).keys().sorted() }
 }
 
-fn picked(size: Int, first: u8, others: [u8]) -> List<Int> {
-  Set.of(([first] + others).map(pick => Int(pick) % size)).keys().sorted()
+fn Elements.value(self, side: Side, at: Int) -> Int {
+  if side is :after and @changed.has(at) { at + 100 } else { at }
+}
+
+fn Elements.marked(self, side: Side, at: Int, offset: Int) -> Text {
+  "{if @changed.has(at) { "*" } else { "" }}{@value(side, at) + offset}"
+}
+
+fn Elements.bytes(self, side: Side) -> List<u8> {
+  List.filled_by(@size, at => u8(@value(side, at)))
+}
+
+// The images hold these symbols one after another.
+fn images_with(symbols: [Elements]) -> Images {
+  Images {
+    base: 0,
+    before: symbols.flat_map(elements => elements.bytes(:before)),
+    after: symbols.flat_map(elements => elements.bytes(:after)),
+  }
+}
+
+fn entry_without_axes(shape: Str, elements: Elements) -> Text {
+  entry("s,0,u8,,,,,{shape}", images_with([elements]))
 }
 
 test "a curve lists each changed point, and no other" (points: SmallAxis, pick: u8, picks: [u8]) {
-  changed = picked(points, pick, picks)
-  rows = explained_changes("{points}", points, changed)
-    .lines()[3..]
-    .map(line => line.words().list().join(" "))
-  expect rows == changed.map(at => "[{at}] {at} {at + 100}")
+  curve = Elements.of(points, [pick] + picks)
+  rows =
+    entry_without_axes("{points}", curve).lines()[3..].map(line => line.words().list().join(" "))
+  expect rows == curve.changed.map(at => "[{at}] {at} {at + 100}")
 }
 
 test "each cell of a grid has the value for its side, row and column" (
@@ -106,9 +130,9 @@ test "each cell of a grid has the value for its side, row and column" (
   pick: u8,
   picks: [u8],
 ) {
-  changed = picked(rows * columns, pick, picks)
+  cells = Elements.of(rows * columns, [pick] + picks)
   var headings = List<Text>(), marked = List<(Text, Int)>()
-  for line in explained_changes("{rows}x{columns}", rows * columns, changed).lines()[2..] {
+  for line in entry_without_axes("{rows}x{columns}", cells).lines()[2..] {
     words = line.words().map(word => copy word.trim_chars(ascii_set("[]")))
     if words.size < 2 { continue }
     if words[0] is "before" | "after" {
@@ -121,7 +145,7 @@ test "each cell of a grid has the value for its side, row and column" (
       (some(row), some(column)) =
         (words[0].to_int(), headings[at].to_int()) else panic("they're numbered")
       index = row * columns + column
-      if changed.has(index) {
+      if cells.changed.has(index) {
         expect words[at] == "*{if headings[0] == "after" { index + 100 } else { index }}"
         marked.push((headings[0], index))
       } else {
@@ -131,25 +155,21 @@ test "each cell of a grid has the value for its side, row and column" (
   }
 
   for side in ["before", "after"] {
-    expect marked.filter(mark => mark.0 == side).map(mark => mark.1).sorted() == changed
+    expect marked.filter(mark => mark.0 == side).map(mark => mark.1).sorted() == cells.changed
   }
 }
 
-// Returns the entry of each changed symbol, in order of address.
-fn entries(rows: Str, before: [u8], after: [u8]) -> List<Text> {
-  header = "name,address,type,order,factor,offset,units,axes,owner,row_axis,column_axis"
-  compared = compare(table_file.parse("{header}\n{rows}"), Images { base: 0, before, after })
-  compared.changed.map(symbol => explain(compared, symbol))
-}
-
 test "if only an axis moved, an entry lists the breakpoints and has no table" {
-  rows = """
+  symbols = """
+    {header},row_axis,column_axis
     speed,0,u8,,100,-3200,rpm,4,a@b.c,,
     gear,4,i16,big,-0.5,,,1,a@b.c,,
     fuel,6,u8,,,,mg,1x4,a@b.c,gear,speed
     limit,10,u8,,2,,kPa,1,a@b.c,gear,
     """
-  expect entries(rows, "*4>H\u{0}\u{2}abcde", "+4@H\u{0}\u{2}abcde")[1..] == [
+  speed_moved =
+    images_of("speed: 42->43 52 62->64 72  gear: 0x0002  fuel: 97 98 99 100  limit: 101")
+  expect entries(symbols, speed_moved)[1..] == [
     """
       fuel: 1x4 map, u8, at 0x00000006-0x00000009
         rows by gear
@@ -160,7 +180,8 @@ test "if only an axis moved, an entry lists the breakpoints and has no table" {
 
       """,
   ]
-  expect entries(rows, "*4>H\u{0}\u{2}abcde", "*4>H\u{1}\u{2}abcde").last() == """
+  gear_moved = images_of("speed: 42 52 62 72  gear: 0x0002->0x0102  fuel: 97 98 99 100  limit: 101")
+  expect entries(symbols, gear_moved).last() == """
     limit: curve, u8, at 0x0000000a
       points by gear: 1 of 1 breakpoint moved
         [0] -1 -> -129
@@ -170,16 +191,24 @@ test "if only an axis moved, an entry lists the breakpoints and has no table" {
 }
 
 test "breakpoints are counted with commas, and numbered without" {
-  rows = "time,0,u8,,,,,1200,a@b.c,,\nramp,1200,u8,,,,,1200,a@b.c,time,"
-  after = "a".repeat(100) + "b".repeat(1100) + "a".repeat(1200)
-  ramp = entries(rows, "a".repeat(2400), after)[1]
+  symbols = "{header},row_axis\ntime,0,u8,,,,,1200,a@b.c,\nramp,1200,u8,,,,,1200,a@b.c,time"
+  images = images_of("time: {"97 ".repeat(100)}{"97->98 ".repeat(1100)} ramp: {"97 ".repeat(1200)}")
+  ramp = entries(symbols, images)[1]
   expect ramp.lines()[1] == "  points by time: 1,100 of 1,200 breakpoints moved"
   expect ramp.ends_with("\n    [1199] 97 -> 98\n  0 of 1,200 points changed\n")
 }
 
 test "a curve's changed points are shown at each image's breakpoints" {
-  rows = "warmup,0x0,u8,,,,%,5,a@b.c,coolant,\ncoolant,0x5,i16,big,0.25,-4196,°C,5,a@b.c,,"
-  expect entries(rows, "xniddA@A|B0BlBl", "}npdeA@A|BDBlBl")[0] == """
+  symbols = """
+    {header},row_axis
+    warmup,0x0,u8,,,,%,5,a@b.c,coolant
+    coolant,0x5,i16,big,0.25,-4196,°C,5,a@b.c,
+    """
+  images = images_of("""
+    warmup:  120->125 110 105->112 100 100->101
+    coolant: 0x4140 0x417c 0x4230->0x4244 0x426c 0x426c
+    """)
+  expect entries(symbols, images)[0] == """
     warmup: curve, u8, at 0x00000000-0x00000004
       points by coolant, in °C: 1 of 5 breakpoints moved
         [2] 40 -> 45
@@ -192,34 +221,21 @@ test "a curve's changed points are shown at each image's breakpoints" {
     """
 }
 
-// A symbol's elements. As above, each is its own index, and a changed one has 100 added.
-data Run { size: Int, changed: List<Int> }
-
-fn Run.of(size: Int, picks: [u8]) -> Run {
-  Run { size, changed: Set.of(picks.map(pick => Int(pick) % size)).keys().sorted() }
-}
-
-fn Run.value(self, side: Side, at: Int) -> Int {
-  if side is :after and @changed.has(at) { at + 100 } else { at }
-}
-
-fn Run.marked(self, side: Side, at: Int, offset: Int) -> Text {
-  "{if @changed.has(at) { "*" } else { "" }}{@value(side, at) + offset}"
-}
-
 // The symbol comes first, and then the axes `down` and `across`, with offsets of 1000 and 2000.
-fn explained_with_axes(shape: Str, axes: Str, cells: Run, down: Run, across: Run) -> Text {
-  rows = """
+fn entry_with_axes(
+  shape: Str,
+  axes: Str,
+  cells: Elements,
+  down: Elements,
+  across: Elements,
+) -> Text {
+  symbols = """
+    {header},row_axis,column_axis
     s,0,u8,,,,,{shape},a@b.c,{axes}
     down,{cells.size},u8,,,1000,,{down.size},a@b.c,,
     across,{cells.size + down.size},u8,,,2000,,{across.size},a@b.c,,
     """
-  [before, after] = Side.all.map(
-    side => [cells, down, across].flat_map(
-      run => List.filled_by(run.size, at => u8(run.value(side, at)))
-    )
-  ) else panic("there are two sides")
-  entries(rows, before, after)[0]
+  entries(symbols, images_with([cells, down, across]))[0]
 }
 
 test "each changed point has its own breakpoint from each image" (
@@ -228,8 +244,8 @@ test "each changed point has its own breakpoint from each image" (
   picks: [u8],
   moves: [u8],
 ) {
-  (curve, down) = (Run.of(points, [pick] + picks), Run.of(points, moves))
-  rows = explained_with_axes("{points}", "down,", curve, down, Run.of(1, []))
+  (curve, down) = (Elements.of(points, [pick] + picks), Elements.of(points, moves))
+  rows = entry_with_axes("{points}", "down,", curve, down, Elements.of(1, []))
     .lines()[4 + down.changed.size..]
     .map(line => line.words().list().join(" "))
   expect rows == curve.changed.map(
@@ -245,9 +261,9 @@ test "a grid is as it is without axes, but each label has its own breakpoint fro
   row_moves: [u8],
   column_moves: [u8],
 ) {
-  cells = Run.of(rows * columns, [pick] + picks)
-  (down, across) = (Run.of(rows, row_moves), Run.of(columns, column_moves))
-  plain = grid_words(explained_changes("{rows}x{columns}", cells.size, cells.changed))
+  cells = Elements.of(rows * columns, [pick] + picks)
+  (down, across) = (Elements.of(rows, row_moves), Elements.of(columns, column_moves))
+  plain = grid_words(entry_without_axes("{rows}x{columns}", cells))
   for axes in ["down,across", "down,", ",across"] {
     var expected = copy plain, side = Side.before
     for edit words in expected {
@@ -266,40 +282,35 @@ test "a grid is as it is without axes, but each label has its own breakpoint fro
       }
     }
 
-    expect grid_words(explained_with_axes("{rows}x{columns}", axes, cells, down, across))
-      == expected
+    expect grid_words(entry_with_axes("{rows}x{columns}", axes, cells, down, across)) == expected
   }
 }
 
-fn grid_words(entry: Str) -> List<List<Text>> {
-  (_, some(cells)) = entry.cut_text("(marked *)\n") else panic("a cell changed")
+fn grid_words(text: Str) -> List<List<Text>> {
+  (_, some(cells)) = text.cut_text("(marked *)\n") else panic("a cell changed")
   cells.lines().map(line => line.words().map(word => copy word))
 }
 
 test "an axis counts each symbol that names it once, and only the after image's order" {
-  rows = """
+  symbols = """
+    {header},row_axis,column_axis
     speed,0,u8,,-1,,,3,a@b.c,,
     twice,3,u8,,,,,3x3,a@b.c,speed,speed
     columns,12,u8,,,,,1x3,a@b.c,,speed
     points,15,u8,,,,,3,a@b.c,speed,
     plain,18,u8,,,,,3,a@b.c,,
     """
-  (sorted, mistyped) = ("abc{"x".repeat(15)}abc", "azc{"x".repeat(15)}azc")
-  expect entries(rows, mistyped, sorted)[0].lines()[1] == "  axis of 3 symbols"
-  shown = entries(rows, sorted, mistyped)
+  users = "120 ".repeat(15)
+  mended = images_of("speed: 97 122->98 99  users: {users} plain: 97 122->98 99")
+  expect entries(symbols, mended)[0].lines()[1] == "  axis of 3 symbols"
+  shown = entries(symbols, images_of("speed: 97 98->122 99  users: {users} plain: 97 98->122 99"))
   expect shown[0].lines()[1] == "  axis of 3 symbols, out of order in the after image"
-  expect not shown[1..].any(entry => entry.contains("axis of") or entry.contains("out of order"))
-}
-
-// The same, for rows that end with their decimals.
-fn rounded_entries(rows: Str, before: [u8], after: [u8]) -> List<Text> {
-  header = "name,address,type,order,factor,offset,units,axes,owner,row_axis,column_axis,decimals"
-  compared = compare(table_file.parse("{header}\n{rows}"), Images { base: 0, before, after })
-  compared.changed.map(symbol => explain(compared, symbol))
+  expect not shown[1..].any(text => text.contains("axis of") or text.contains("out of order"))
 }
 
 fn rounded_change(scaling: Str, decimals: Int, before: u8, after: u8) -> Text {
-  rounded_entries("s,0,u8,,{scaling},,,a@b.c,,,{decimals}", [before], [after])[0].lines()[1].trim()
+  symbols = "{header},decimals\ns,0,u8,,{scaling},,,a@b.c,{decimals}"
+  entries(symbols, images_of("{before}->{after}"))[0].lines()[1].trim()
 }
 
 test rounded_change {
@@ -314,8 +325,8 @@ test rounded_change {
 
 test "only the points that would look alike get more places" {
   // The first point would round like the last, but it isn't shown.
-  row = "trim,0,u8,,0.01,,,4,a@b.c,,,1"
-  expect rounded_entries(row, [201, 11, 52, 200], [201, 12, 77, 99])[0] == """
+  symbols = "{header},decimals\ntrim,0,u8,,0.01,,,4,a@b.c,1"
+  expect entries(symbols, images_of("201 11->12 52->77 200->99"))[0] == """
     trim: curve, u8, at 0x00000000-0x00000003
       3 of 4 points changed
       point  before  after
@@ -327,8 +338,8 @@ test "only the points that would look alike get more places" {
 }
 
 test "a grid's cells get more places if they'd look like another that it shows" {
-  row = "fuel,0,u8,,0.01,,,2x3,a@b.c,,,1"
-  expect rounded_entries(row, [11, 52, 12, 53, 70, 71], [33, 52, 12, 53, 70, 71])[0] == """
+  symbols = "{header},decimals\nfuel,0,u8,,0.01,,,2x3,a@b.c,1"
+  expect entries(symbols, images_of("11->33 52 12  53 70 71"))[0] == """
     fuel: 2x3 map, u8, at 0x00000000-0x00000005
       1 of 6 cells changed (marked *)
       before   [0]   [1]
@@ -342,14 +353,14 @@ test "a grid's cells get more places if they'd look like another that it shows" 
 }
 
 test "a breakpoint that would look like another has more places in every entry" {
-  rows = """
+  symbols = """
+    {header},row_axis,column_axis,decimals
     load,0,u8,,0.01,,,4,a@b.c,,,1
     limit,4,u8,,,,,4,a@b.c,load,,3
     fuel,8,u8,,,,,1x4,a@b.c,,load,
     """
-  before: [u8] = [11, 31, 52, 53, 1, 2, 3, 4, 1, 2, 3, 4]
-  after: [u8] = [12, 31, 52, 53, 1, 2, 9, 4, 1, 9, 3, 4]
-  expect rounded_entries(rows, before, after).join("") == """
+  images = images_of("load: 11->12 31 52 53  limit: 1 2 3->9 4  fuel: 1 2->9 3 4")
+  expect entries(symbols, images).join("") == """
     load: curve, u8, at 0x00000000-0x00000003
       axis of 2 symbols
       1 of 4 points changed
@@ -385,8 +396,8 @@ test "whatever the decimals, a grid's numbers are equal just if their stored val
 ) {
   // When the middle cell changes, all nine are shown.
   if factor == 0 or before[4] == after[4] { return }
-  row = "s,0,i8,,{factor}e-{factor_places},{offset}e-3,,3x3,a@b.c,,,{decimals}"
-  shown = grid_words(rounded_entries(row, before, after)[0])
+  row = "s,0,i8,,{factor}e-{factor_places},{offset}e-3,,3x3,a@b.c,{decimals}"
+  shown = grid_words(entries("{header},decimals\n{row}", Images { base: 0, before, after })[0])
     .filter(words => words[0].starts_with("["))
     .flat_map(words => words[1..].map(word => word.trim_prefix("*").to_float()))
   stored = concat([before, after])
