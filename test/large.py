@@ -2,20 +2,19 @@
 """Runs the built program on two 16 MiB images with 50,000 symbols, and checks every changed value
 in the report against Python's own decoding. It also checks each owner's mail, as it arrives at a
 real SMTP server on this machine."""
-import email
-import email.policy
 import html
 import itertools
 import math
 import os
 import random
 import re
-import socketserver
 import struct
 import subprocess
-import threading
 from fractions import Fraction
 from pathlib import Path
+
+from inputs import write_inputs
+from relay import Relay
 
 BASE = 0x8000_0000
 IMAGE_SIZE = 16 << 20
@@ -50,7 +49,7 @@ for number in range(50_000):
     end = start + layout.size * math.prod(axes)
     owner = rng.choice(OWNERS)
     rows.append(f"s{number},{BASE + start:#x},{element},{order},{factor},{offset},,"
-                f"{'x'.join(map(str, axes))},{rng.choice([owner, owner.upper()])}\n")
+                f"{'x'.join(map(str, axes))},{rng.choice([owner, owner.upper()])}")
     is_mapped[start:end] = b"\1" * (end - start)
 
     if before[start:end] != after[start:end]:
@@ -64,38 +63,12 @@ for number in range(50_000):
     start = end
 
 rng.shuffle(rows)
-Path("symbols.csv").write_text("name,address,type,order,factor,offset,units,axes,owner\n" + "".join(rows))
-Path("old.bin").write_bytes(before)
-Path("new.bin").write_bytes(after)
-inbox = []
-
-
-class Relay(socketserver.StreamRequestHandler):
-    """Accepts every mail."""
-
-    timeout = 60
-
-    def handle(self):
-        recipients = []
-        self.wfile.write(b"220 ready\r\n")
-        for line in self.rfile:
-            if line.startswith(b"RCPT"):
-                recipients.append(re.search("<(.*)>", line.decode())[1].lower())
-            elif line == b"DATA\r\n":
-                self.wfile.write(b"354 go on\r\n")
-                data = b"".join(sent.removeprefix(b".") for sent in iter(self.rfile.readline, b".\r\n"))
-                inbox.append((recipients, data))
-            elif line == b"QUIT\r\n":
-                return
-            self.wfile.write(b"250 ok\r\n")
-
-
-server = socketserver.TCPServer(("127.0.0.1", 0), Relay)
-threading.Thread(target=server.serve_forever, daemon=True).start()
+write_inputs(before, after, rows)
+relay = Relay()
 ran = subprocess.run(
     [os.environ["PROGRAM"], "old.bin", "new.bin", "-s", "symbols.csv", "--base", hex(BASE),
      "--from", "tool@example.com", "--no-tls"],
-    env={"SMTP": f"127.0.0.1:{server.server_address[1]}"},
+    env={"SMTP": relay.address},
     check=True, capture_output=True, text=True,
 )
 report = ran.stdout
@@ -201,12 +174,11 @@ unmapped_heading = f"== Unmapped: {len(unmapped):,} changed bytes that no symbol
 assert unmapped_section == unmapped_heading + "".join(region_line(*region) + byte_changes(*region) for region in regions)
 
 # Each owner has one mail, with their section and all of its bytes. The regions are too many to list.
-assert [recipients for recipients, _ in inbox] == [[owner] for owner in owned]
+assert [list(map(str.lower, recipients)) for recipients in relay.recipients] == [[owner] for owner in owned]
 assert ran.stderr.lower().splitlines() == [f"calexplain: mailed {owner}" for owner in owned], ran.stderr
 too_many = (f"Too many to mail: {len(regions):,} regions within {BASE + unmapped[0]:#x}-{BASE + unmapped[-1]:#x}. "
             "The report lists them all.\n")
-for section, (owner, symbols), (_, data) in zip(owner_sections, owned.items(), inbox):
-    mail = email.message_from_bytes(data, policy=email.policy.default)
+for section, (owner, symbols), mail in zip(owner_sections, owned.items(), relay.mails):
     plain, marked_up = (mail.get_body([kind]).get_content().replace("\r\n", "\n") for kind in ["plain", "html"])
     assert plain == f"{summary}\n{section}\n{unmapped_heading}{too_many}", owner
     assert html.unescape(marked_up).strip() == f"<pre>{plain}</pre>", owner

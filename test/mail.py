@@ -1,73 +1,29 @@
 #!/usr/bin/env python3
 """Has the built program mail a real SMTP server on this machine, and reads what arrives."""
-import email
-import email.policy
 import os
-import socketserver
 import subprocess
-import threading
-from pathlib import Path
 
-inbox = {}
-connections = []
-greeting = "220 ready"
+from inputs import write_inputs
+from relay import Relay
 
-
-class Relay(socketserver.StreamRequestHandler):
-    """Refuses gone@ and any mail over 10 MB, hangs up after the mail for flaky@, and accepts the rest."""
-
-    timeout = 20
-
-    def reply(self, line):
-        self.wfile.write(line.encode() + b"\r\n")
-
-    def handle(self):
-        connections.append(self.client_address)
-        self.reply(greeting)
-        for line in self.rfile:
-            command = line.decode().strip()
-            if command.startswith("RCPT"):
-                recipient = command.split("<")[1].rstrip(">")
-                self.reply("550 5.1.1 no such user" if recipient.startswith("gone@") else "250 ok")
-            elif command == "DATA":
-                self.reply("354 go on")
-                data = b"".join(iter(self.rfile.readline, b".\r\n"))
-                if recipient.startswith("flaky@"):
-                    return
-                if len(data) > 10_000_000:
-                    self.reply("552 5.3.4 too large")
-                    continue
-                assert recipient not in inbox
-                inbox[recipient] = email.message_from_bytes(data, policy=email.policy.default)
-                self.reply("250 queued")
-            elif command == "QUIT":
-                return
-            else:
-                self.reply("250 ok")
+relay = Relay()
 
 
 def run(*flags):
-    inbox.clear()
-    connections.clear()
+    relay.forget()
     arguments = ["old.bin", "new.bin", "-s", "symbols.csv", "--from", "tool@example.com", *flags]
     return subprocess.run(
         [os.environ["PROGRAM"], *arguments],
-        env={"SMTP": f"127.0.0.1:{server.server_address[1]}"},
+        env={"SMTP": relay.address},
         capture_output=True, encoding="utf-8", timeout=30,
     )
 
 
-Path("old.bin").write_bytes(bytes([1, 1, 0x01, 0xFF, 0xAA]))
-Path("new.bin").write_bytes(bytes([2, 2, 0x02, 0x00, 0xBB]))
-Path("symbols.csv").write_text(
-    "name,address,type,order,factor,offset,units,axes,owner\n"
-    "a,0,u8,,,,,,gone@example.com\n"
-    "b,1,u8,,,,,,flaky@example.com\n"
-    "<limit>,2,u16,big,0.1,0,°C,,ann@example.com\n",
-    encoding="utf-8",
+write_inputs(
+    [1, 1, 0x01, 0xFF, 0xAA],
+    [2, 2, 0x02, 0x00, 0xBB],
+    ["a,0,u8,,,,,,gone@example.com", "b,1,u8,,,,,,flaky@example.com", "<limit>,2,u16,big,0.1,0,°C,,ann@example.com"],
 )
-server = socketserver.TCPServer(("127.0.0.1", 0), Relay)
-threading.Thread(target=server.serve_forever, daemon=True).start()
 
 # Trouble with one owner's mail doesn't keep the others from theirs.
 ran = run("--no-tls")
@@ -76,8 +32,8 @@ assert ran.returncode == 1 and ran.stderr.splitlines() == [
     "calexplain: flaky@example.com may not have been mailed: it stopped at the end of data step",
     "calexplain: mailed ann@example.com",
 ], ran
-assert list(inbox) == ["ann@example.com"], inbox
-mail = inbox["ann@example.com"]
+assert relay.recipients == [["ann@example.com"]], relay.recipients
+[mail] = relay.mails
 assert "51.1 -> 51.2 °C" in mail.get_body(["plain"]).get_content()
 assert "&lt;limit&gt;" in mail.get_body(["html"]).get_content()
 assert all("0x00000004: 1 byte" in mail.get_body([kind]).get_content() for kind in ["plain", "html"])
@@ -88,25 +44,23 @@ assert {file.get_filename(): file.get_content() for file in mail.iter_attachment
 
 # Nothing is sent in the clear unless that was asked for.
 ran = run()
-assert ran.returncode == 1 and not inbox and ran.stderr.count("TLS") == 3, ran
+assert ran.returncode == 1 and not relay.mails and ran.stderr.count("TLS") == 3, ran
 
 # A relay that turns us away is only tried once.
-greeting = "554 go away"
+relay.greeting = "554 go away"
 ran = run("--no-tls")
 assert ran.returncode == 1 and ran.stderr.count("wasn't mailed") == 3, ran
-assert len(connections) == 1, connections
+assert relay.connections == 1, relay.connections
 
 # Rebuilt code changes bytes all over an image, and the owner still gets their mail.
-greeting = "220 ready"
-Path("old.bin").write_bytes(bytes(2 << 20))
-Path("new.bin").write_bytes((b"\7" + b"\0\1" * 232_525).ljust(2 << 20, b"\0"))
-Path("symbols.csv").write_text(
-    "name,address,type,order,factor,offset,units,axes,owner\nidle,0,u8,,,,,,ann@example.com\n"
-)
+relay.greeting = "220 ready"
+rebuilt = (b"\7" + b"\0\1" * 232_525).ljust(2 << 20, b"\0")
+write_inputs(bytes(2 << 20), rebuilt, ["idle,0,u8,,,,,,ann@example.com"])
 ran = run("--no-tls")
 assert (ran.returncode, ran.stderr) == (0, "calexplain: mailed ann@example.com\n"), ran.stderr
 assert ran.stdout.count(": 1 byte\n  00 -> 01\n") == 232_525
-mail = inbox["ann@example.com"]
+assert relay.recipients == [["ann@example.com"]], relay.recipients
+[mail] = relay.mails
 for kind in ["plain", "html"]:
     assert (
         "== Unmapped: 232,525 changed bytes that no symbol describes ==\n\n"
