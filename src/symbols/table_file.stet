@@ -11,20 +11,19 @@ import ./axis { BadAxis }
 import ./symbol { AxisSize, Decimals, Shape, Symbol }
 import ./symbol_table { Overlap, SymbolTable, have_different_names }
 
-pub table Column | expected: Str {
-  name           | "a name with no control characters"
-  address        | "a number below 2^56, in decimal or in hex after 0x"
-  type           | "u8, i8, u16, i16, u32, i32, u64, i64, f16 or f32"
-  order          | "little or big"
-  factor         | "a decimal number other than 0"
-  offset         | "a decimal number"
-  units          | "text with no control characters"
-  axes           | "nothing, POINTS or ROWSxCOLUMNS, each from 1 to 100000000"
-  owner          | "one e-mail address"
-  row_axis       | "nothing, or the name of a curve"
-  column_axis    | "nothing, or the name of a curve"
-  decimals       | "nothing, or a whole number from 0 to 15"
-}
+pub type Column =
+  | name
+  | address
+  | type
+  | order
+  | factor
+  | offset
+  | units
+  | axes
+  | owner
+  | row_axis
+  | column_axis
+  | decimals
 
 // The header has to name all the others, or a misspelled `factor` would quietly mean 1.
 fn Column.is_optional(self) -> Bool { self is :row_axis | :column_axis | :decimals }
@@ -43,7 +42,7 @@ pub type TableError =
   | missing_column(Column)
   | repeated_column(Column)
   | swallowed_row(line: Int)
-  | bad_cell(line: Int, column: Column, found: Text)
+  | bad_cell(line: Int, column: Column, expected: Text, found: Text)
   | repeated_name(line: Int, name: Text)
 
 pub TableError is Shown {
@@ -52,8 +51,8 @@ pub TableError is Shown {
       :missing_column(column) => "the header has no column called {column.name}"
       :repeated_column(column) => "the header has more than one column called {column.name}"
       :swallowed_row(line) => "line {line}: a cell runs over several lines, and seems to hold another row. A stray quote may be the cause"
-      :bad_cell(line, column, found) =>
-        "line {line}: {column.name} should be {column.expected}, but is \"{found}\""
+      :bad_cell(line, column, expected, found) =>
+        "line {line}: {column.name} should be {expected}, but is \"{found}\""
       :repeated_name(line, name) => "line {line}: there's already a symbol called {name}"
     }
   }
@@ -123,45 +122,68 @@ fn has_address(row: Row, cells: [Text]) -> Bool {
 
 fn has_line_break(cell: Str) -> Bool { cell.has('\n') or cell.has('\r') }
 
-fn read_symbol(row: Row) -> Symbol {
-  name = read_cell(row, :name, text => if text.is_empty() { none } else { printable(text) })
-  address = read_cell(row, :address, text => span.parse_address(text))
-  element = read_cell(row, :type, text => ElementType.from_name(text.lower_ascii()))
-  order = read_cell(row, :order, text => parse_order(text, element))
-  offset = read_cell(row, :offset, text => parse_number(text, if_blank: 0))
-  scaling = read_cell(row, :factor, text => Scaling.of(try parse_number(text, if_blank: 1), offset))
-  units = read_cell(row, :units, text => printable(text))
-  shape = read_cell(row, :axes, text => parse_shape(text))
-  owner = read_cell(row, :owner, text => smtp.Address.parse(text))
-  decimals = read_decimals(row)
+// The text has no spaces around it.
+type Cell { line: Int, column: Column, text: Str }
 
-  // An axis's name can't be checked until the whole table has been read.
-  (row_axis, column_axis) = (optional_cell(row, :row_axis), optional_cell(row, :column_axis))
-  encoding = Encoding { element, order }
+// A column that the header leaves out is blank in every row.
+fn Row.cell(self, column: Column) -> Cell {
+  text = if @columns.find(column) is some(at) { @cells[at].trim() } else { "" }
+  Cell { line: @line, column, text }
+}
+
+// If `convert` returns none, the table is refused, and the user is told what was `expected`.
+fn Cell.read<T: Owned>(self, expected: Str, convert: fn(Str) -> T?) -> T {
+  convert(@text) else fail TableError.bad_cell(@line, @column, expected, @text)
+}
+
+fn read_symbol(row: Row) -> Symbol {
+  name = row.cell(:name).read("a name with no control characters", parse_name)
+  address = row.cell(:address)
+    .read("a number below 2^56, in decimal or in hex after 0x", span.parse_address)
+  encoding = read_encoding(row)
+  scaling = read_scaling(row)
+  units = row.cell(:units).read("text with no control characters", printable)
+  shape =
+    row.cell(:axes).read("nothing, POINTS or ROWSxCOLUMNS, each from 1 to 100000000", parse_shape)
+  owner = row.cell(:owner).read("one e-mail address", smtp.Address.parse)
+  decimals = read_decimals(row.cell(:decimals))
+  (row_axis, column_axis) = (axis_name(row.cell(:row_axis)), axis_name(row.cell(:column_axis)))
   Symbol { name, address, encoding, shape, scaling, units, owner, row_axis, column_axis, decimals }
 }
 
-fn read_decimals(row: Row) -> Decimals? {
-  if optional_cell(row, :decimals) is none { return none }
-  read_cell(row, :decimals, text => Decimals.of(try text.parse_digits(10)))
+fn read_encoding(row: Row) -> Encoding {
+  element = row.cell(:type).read("u8, i8, u16, i16, u32, i32, u64, i64, f16 or f32", parse_element)
+  order = row.cell(:order).read("little or big", text => parse_order(text, element))
+  Encoding { element, order }
 }
 
-// Returns none if the cell is blank, or the header leaves its column out.
-fn optional_cell(row: Row, column: Column) -> Text? {
-  text = row.cells[try row.columns.find(column)].trim()
-  if text.is_empty() { none } else { text }
+fn read_scaling(row: Row) -> Scaling {
+  offset = row.cell(:offset).read("a decimal number", text => parse_number(text, if_blank: 0))
+  row.cell(:factor).read("a decimal number other than 0", text => {
+    Scaling.of(try parse_number(text, if_blank: 1), offset)
+  })
 }
 
-fn read_cell<T: Owned>(row: Row, column: Column, convert: fn(Str) -> T?) -> T {
-  at = row.columns.find(column) else panic("the header was checked")
-  text = row.cells[at].trim()
-  convert(text) else fail TableError.bad_cell(row.line, column, text)
+fn read_decimals(cell: Cell) -> Decimals? {
+  if cell.text.is_empty() { return none }
+  cell.read("nothing, or a whole number from 0 to 15", parse_decimals)
+}
+
+// Any text will do here, since an axis can't be checked until the whole table has been read.
+fn axis_name(cell: Cell) -> Text? {
+  if cell.text.is_empty() { none } else { cell.text }
+}
+
+fn parse_name(text: Str) -> Text? {
+  if text.is_empty() { none } else { printable(text) }
 }
 
 // A line break or an escape in a name could pass for another part of the report.
 fn printable(text: Str) -> Text? {
   if text.char_list().any(char => char.is_unsafe_to_print()) { none } else { text }
 }
+
+fn parse_element(text: Str) -> ElementType? { ElementType.from_name(text.lower_ascii()) }
 
 // A single byte has no order, so it needn't give one.
 fn parse_order(text: Str, element: ElementType) -> ByteOrder? {
@@ -186,3 +208,5 @@ fn parse_shape(text: Str) -> Shape? {
 }
 
 fn parse_axis_size(text: Str) -> AxisSize? { AxisSize.of(try text.trim().parse_digits(10)) }
+
+fn parse_decimals(text: Str) -> Decimals? { Decimals.of(try text.parse_digits(10)) }

@@ -162,7 +162,7 @@ test "any other decimals is refused, even for a float" {
     "٢",
     "9".repeat(30),
   )
-  expect decimals_of(each("u8", "f16", "f32"), cell) fails TableError.bad_cell(2, :decimals, _)
+  expect decimals_of(each("u8", "f16", "f32"), cell) fails TableError.bad_cell(2, :decimals, _, _)
 }
 
 expect parse("{header}\n{spark_row}").symbols[0].decimals is none
@@ -182,7 +182,7 @@ test refusal {
 }
 
 fn refused_column(row: Str) -> Column? {
-  _ = parse("{header}\n{row}") catch TableError.bad_cell(_, column, _) { return column }
+  _ = parse("{header}\n{row}") catch TableError.bad_cell(_, column, _, _) { return column }
   none
 }
 
