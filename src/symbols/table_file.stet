@@ -8,35 +8,10 @@ import decoding/exact { Exact }
 import decoding/scaling { Scaling }
 import decoding/span
 import ./axis { BadAxis }
+import ./column { Column, Header }
+import ./stray_quotes { header_swallows_a_row, row_swallows_a_row }
 import ./symbol { AxisSize, Decimals, Shape, Symbol }
 import ./symbol_table { Overlap, SymbolTable, have_different_names }
-
-pub type Column =
-  | name
-  | address
-  | type
-  | order
-  | factor
-  | offset
-  | units
-  | axes
-  | owner
-  | row_axis
-  | column_axis
-  | decimals
-
-// The header has to name all the others, or a misspelled `factor` would quietly mean 1.
-fn Column.is_optional(self) -> Bool { self is :row_axis | :column_axis | :decimals }
-
-// Returns none for a column that's ignored.
-fn column_of(heading: Str) -> Column? {
-  key = heading_key(heading)
-  Column.all.first_where(column => heading_key(column.name) == key)
-}
-
-fn heading_key(heading: Str) -> Text {
-  heading.trim().lower_ascii().replace(" ", "").replace("-", "").replace("_", "")
-}
 
 pub type TableError =
   | missing_column(Column)
@@ -61,73 +36,60 @@ pub TableError is Shown {
 pub fn parse(text: Str) -> SymbolTable fails TableError | csv.ParseError | Overlap | BadAxis {
   // A named reader would refuse any heading that's repeated, even over columns that are ignored.
   var reader = csv.reader(text, ',')
-  columns = if reader.next() { reader.row.map(heading => column_of(heading)) } else { [] }
-  if swallows_a_row(Row { line: reader.line, columns, cells: reader.row }, is_header: true) {
-    fail TableError.swallowed_row(reader.line)
-  }
+  header = read_header(edit reader)
+  SymbolTable.of(read_symbols(edit reader, header))
+}
+
+fn read_header(edit reader: csv.Reader) -> Header {
+  headings: [Text] = if reader.next() { reader.row } else { [] }
+  header = Header.of(headings)
+  if header_swallows_a_row(headings, header) { fail TableError.swallowed_row(reader.line) }
 
   for column in Column.all {
-    count = columns.count(found => found == column)
+    count = header.columns.count(found => found == column)
     if count == 0 and not column.is_optional() { fail TableError.missing_column(column) }
     if count > 1 { fail TableError.repeated_column(column) }
   }
+
+  header
+}
+
+// Names are checked as they come, so that a refusal is about the first line that's wrong.
+fn read_symbols(edit reader: csv.Reader, header: Header) -> List<Symbol> {
+  claim if succeeds { have_different_names(result) }
 
   var symbols = List<Symbol>(), names = Set<Text>()
   while reader.next() {
     invariant have_different_names(symbols) and every symbol in symbols { names.has(symbol.name) }
 
-    // Spreadsheets write these.
-    if reader.row.all(text_in_cell => text_in_cell.is_blank()) { continue }
-
-    row = Row { line: reader.line, columns, cells: reader.row }
-    if swallows_a_row(row, is_header: false) { fail TableError.swallowed_row(row.line) }
-    if reader.row.size != columns.size {
-      fail csv.ParseError { line: reader.line, kind: :wrong_cell_count }
-    }
-
-    symbol = read_symbol(row)
+    symbol = read_row(Row { line: reader.line, header, cells: reader.row }) else continue
     if names.has(symbol.name) { fail TableError.repeated_name(reader.line, symbol.name) }
     names.add(symbol.name)
     symbols.push(symbol)
   }
 
-  SymbolTable.of(symbols)
+  symbols
 }
 
-type Row { line: Int, columns: [Column?], cells: [Text] }
+type Row { line: Size, header: read Header, cells: [Text] }
 
-// Two stray quotes make one cell of all that's between them, and that's valid CSV.
-fn swallows_a_row(row: Row, is_header: Bool) -> Bool {
-  if not row.cells.any(has_line_break) { return false }
-  if row.cells.any(cell => has_line_break(cell) and cell.count(",") >= row.columns.size - 1) {
-    return true
+// Returns none for a row of blank cells, which spreadsheets write.
+fn read_row(row: Row) -> Symbol? {
+  if row.cells.all(cell => cell.is_blank()) { return none }
+  if row_swallows_a_row(row.cells, row.header) { fail TableError.swallowed_row(row.line) }
+  if row.cells.size != row.header.width() {
+    fail csv.ParseError { line: row.line, kind: :wrong_cell_count }
   }
 
-  // More quotes can share a row's commas among several cells. So look at its lines without them.
-  lines = row.cells.join(",").lines().map(line => line.split(',').map(cell => copy cell.trim()))
-  if is_header {
-    // What a header swallows makes it wider, so its first line tells how wide a row is.
-    width = max(lines[0].size, row.columns.count(column => column is not none))
-    lines[1..].any(cells => cells.size >= width and has_address(row, cells))
-  } else {
-    lines.count(cells => cells.size >= row.columns.size and has_address(row, cells)) > 1
-  }
+  read_symbol(row)
 }
-
-fn has_address(row: Row, cells: [Text]) -> Bool {
-  row.columns.find(:address) is some(at)
-    and cells.get(at) is some(cell)
-    and span.parse_address(cell) is not none
-}
-
-fn has_line_break(cell: Str) -> Bool { cell.has('\n') or cell.has('\r') }
 
 // The text has no spaces around it.
-type Cell { line: Int, column: Column, text: Str }
+type Cell { line: Size, column: Column, text: Str }
 
 // A column that the header leaves out is blank in every row.
 fn Row.cell(self, column: Column) -> Cell {
-  text = if @columns.find(column) is some(at) { @cells[at].trim() } else { "" }
+  text = if @header.position(column) is some(at) { @cells[at].trim() } else { "" }
   Cell { line: @line, column, text }
 }
 
