@@ -79,11 +79,6 @@ pub fn Exact.rounded(self, places: Size) -> Exact {
   Exact { digits: @digits.div_rounded(unit, :half_up) else panic("a power of ten isn't 0"), places }
 }
 
-// It's 2 for 0.005, and 0 for 0.1 or more.
-pub fn Exact.leading_zero_places(self) -> Size {
-  max(@places - @digits.magnitude.decimal().size, 0)
-}
-
 // The place of the first digit that isn't zero. It's 3 for 0.005, and 0 for 1 or more.
 pub fn Exact.first_digit_place(self) -> Size {
   max(@places + 1 - @digits.magnitude.decimal().size, 0)

@@ -19,8 +19,8 @@ pub fn Scaling.physical_text(self, raw: Raw) -> Text {
     :unsigned(n) => "{@scaled(Exact.of_int(n))}"
     :signed(n) => "{@scaled(Exact.of_int(n))}"
     :half(x) if x.to_f32().is_nan() => "NaN(0x{Int(x.bits()).hex(4)})"
-    :half(x) => @zero_or_infinity_text(x.to_f32()) else "{@rounded(Float.of_half(x))}"
-    :single(x) => @zero_or_infinity_text(x) else "{@rounded(Float.of_single(x))}"
+    :half(x) => @zero_or_infinity_text(x.to_f32()) else "{@shortest_number(Float.of_half(x))}"
+    :single(x) => @zero_or_infinity_text(x) else "{@shortest_number(Float.of_single(x))}"
     :single_nan(bits) => "NaN(0x{Int(bits).hex(8)})"
   }
 }
@@ -51,13 +51,15 @@ fn Scaling.zero_or_infinity_text(self, x: F32) -> Text? {
 }
 
 // Returns the physical value, rounded to the fewest places at which it still stands for the float.
-fn Scaling.rounded(self, float: Float) -> Exact {
+fn Scaling.shortest_number(self, float: Float) -> Exact {
   physical = @scaled(float.value)
   (inner, outer) = (@scaled(float.inner_edge), @scaled(float.outer_edge))
 
-  // Fewer places needn't be tried. Both edges are within half a unit of this place, so a shorter
-  // number that's between them is also what rounding to this place gives.
-  var places = outer.minus(physical).times_int(2).leading_zero_places()
+  // The search can skip to the place just before the first digit of the gap to the next float. Both
+  // edges are within half a unit of that place, so a shorter number that's between them is also
+  // what rounding to that place gives.
+  gap = outer.minus(physical).times_int(2)
+  var places = max(gap.first_digit_place() - 1, 0)
 
   // This ends at the latest when nothing is rounded away.
   loop {

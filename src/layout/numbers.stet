@@ -53,8 +53,8 @@ fn ambiguous_texts(comparison: Comparison, symbol: Symbol) -> Set<Text> {
   }
 
   // An element that didn't change has the same value in both images.
-  var values =
-    shown_elements(comparison, symbol).map(index => comparison.value(:before, symbol, index))
+  var values = elements_to_tell_apart(comparison, symbol)
+    .map(index => comparison.value(:before, symbol, index))
   for index in comparison.changed_elements(symbol) {
     values.push(comparison.value(:after, symbol, index))
   }
@@ -110,9 +110,10 @@ fn shared_texts(scaling: Scaling, places: Size, values: [Raw]) -> Set<Text> {
   shared
 }
 
-// Returns the indexes of the elements that the symbol's entry shows. Other entries may show any of
-// an axis's, and each has to read the same in them all.
-fn shown_elements(comparison: Comparison, symbol: Symbol) -> List<Int> {
+// Returns the indexes of the elements that mustn't look alike, which are those that the symbol's
+// entry shows. For an axis it's all of them, since other entries may show any, and each has to read
+// the same in them all.
+fn elements_to_tell_apart(comparison: Comparison, symbol: Symbol) -> List<Int> {
   match symbol.shape {
     :map(rows, columns) => shown_cells(rows, columns, comparison.changed_elements(symbol))
     :curve(points) if comparison.symbol_table.user_count(symbol) > 0 =>
