@@ -34,6 +34,18 @@ pub fn Raw.is_nan(self) -> Bool {
   }
 }
 
+// An i128 has room for both a u64 and an i64.
+pub fn Raw.integer(self) -> i128 {
+  proved require self is :unsigned(_) | :signed(_)
+  claim (self is :unsigned(n) and result == n) or (self is :signed(n) and result == n)
+
+  match self {
+    :unsigned(n) => n
+    :signed(n) => n
+    else => panic("every caller has an integer")
+  }
+}
+
 // Compares two values of one type as numbers, so -0 isn't below 0. Neither may be a NaN.
 pub fn Raw.is_below(self, other: Raw) -> Bool {
   match (self, other) {

@@ -25,13 +25,9 @@ pub fn Scaling.physical_text(self, raw: Raw) -> Text {
   }
 }
 
-// Rounds an integer's physical value to this many places. A float's text is short enough as it is.
-pub fn Scaling.fixed_text(self, raw: Raw, places: Size) -> Text {
-  match raw {
-    :unsigned(n) => @scaled(Exact.of_int(n)).fixed_text(places)
-    :signed(n) => @scaled(Exact.of_int(n)).fixed_text(places)
-    :half(_) | :single(_) | :single_nan(_) => @physical_text(raw)
-  }
+// Rounds a stored integer's physical value to this many places, and writes them all.
+pub fn Scaling.fixed_text(self, stored: i128, places: Size) -> Text {
+  @scaled(Exact.of_int(stored)).fixed_text(places)
 }
 
 // With this many places or more, no two integers are rounded alike, since they're a factor apart.

@@ -131,7 +131,7 @@ test "any float is shown by the rule, whatever its factor and offset" (
 }
 
 fn fixed(raw: Raw, factor: Str, offset: Str, places: Size) -> Text {
-  scaling(factor, offset).fixed_text(raw, places)
+  scaling(factor, offset).fixed_text(raw.integer(), places)
 }
 
 // In the first two, rounding the product before adding the offset would give 0.00 and 0.02.
@@ -140,9 +140,6 @@ test fixed {
   :signed(-1), "-0.005", "0.005", 2                 => "0.01"
   :unsigned(0xffff_ffff_ffff_ffff), "0.015", "0", 2 => "276701161105643274.23"
   :signed(Int.min_value()), "0.1", "0.3", 0         => "-922337203685477581"
-  :single(0.125), "1", "0", 2                       => "0.125"
-  :half(F16.from_bits(0x3e00)), "2", "1", 2         => "4"
-  :single_nan(0xffff_ffff), "1", "0", 2             => "NaN(0xffffffff)"
 }
 
 test "any integer is rounded by the rule, whatever its factor and offset" (
@@ -179,5 +176,5 @@ test "with enough places, neighboring integers are never rounded alike" (
   if factor.digits == 0 { return }
   scale = scaling(factor.text(), offset.text())
   places = scale.distinct_places() + each(0..3)
-  expect scale.fixed_text(:signed(n), places) != scale.fixed_text(:signed(Int(n) + 1), places)
+  expect scale.fixed_text(n, places) != scale.fixed_text(Int(n) + 1, places)
 }

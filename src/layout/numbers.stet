@@ -1,6 +1,5 @@
 // Writes a symbol's values as numbers, with its `decimals`.
 import comparing/comparison { Comparison }
-import decoding/element { Raw }
 import decoding/images { Side }
 import decoding/scaling { Scaling }
 import symbols/symbol { Direction, Symbol }
@@ -30,9 +29,9 @@ internal fn Numbers.text(self, side: Side, index: Int) -> Text {
   // and it has just that many places unless they'd be ambiguous.
   spec value = @comparison.value(side, @symbol, index)
   claim if @symbol.decimals is some(decimals) and value is :unsigned(_) | :signed(_) {
-    is_ambiguous = @ambiguous.has(@symbol.scaling.fixed_text(value, decimals))
+    is_ambiguous = @ambiguous.has(@symbol.scaling.fixed_text(value.integer(), decimals))
     result == @symbol.scaling.fixed_text(
-      value,
+      value.integer(),
       if is_ambiguous { @symbol.scaling.distinct_places() } else { decimals },
     )
   } else {
@@ -41,30 +40,30 @@ internal fn Numbers.text(self, side: Side, index: Int) -> Text {
 
   raw = @comparison.value(side, @symbol, index)
   scaling = @symbol.scaling
-  places = @symbol.decimals else return scaling.physical_text(raw)
-  rounded = scaling.fixed_text(raw, places)
-  if @ambiguous.has(rounded) { scaling.fixed_text(raw, scaling.distinct_places()) } else { rounded }
+  places = @symbol.rounding_places() else return scaling.physical_text(raw)
+  stored = raw.integer()
+  rounded = scaling.fixed_text(stored, places)
+  if not @ambiguous.has(rounded) { return rounded }
+  scaling.fixed_text(stored, scaling.distinct_places())
 }
 
 fn ambiguous_texts(comparison: Comparison, symbol: Symbol) -> Set<Text> {
-  places = symbol.decimals else return Set()
-  if symbol.encoding.element is :f16 | :f32 or places >= symbol.scaling.distinct_places() {
-    return Set()
-  }
+  places = symbol.rounding_places() else return Set()
+  if places >= symbol.scaling.distinct_places() { return Set() }
 
   // An element that didn't change has the same value in both images.
   var values = elements_to_tell_apart(comparison, symbol)
-    .map(index => comparison.value(:before, symbol, index))
+    .map(index => comparison.value(:before, symbol, index).integer())
   for index in comparison.changed_elements(symbol) {
-    values.push(comparison.value(:after, symbol, index))
+    values.push(comparison.value(:after, symbol, index).integer())
   }
 
   shared_texts(symbol.scaling, places, values)
 }
 
-fn shared_texts(scaling: Scaling, places: Size, values: [Raw]) -> Set<Text> {
+fn shared_texts(scaling: Scaling, places: Size, values: [i128]) -> Set<Text> {
   // It has a text if and only if two different values are both rounded to it.
-  spec texts = values.map(raw => scaling.fixed_text(raw, places))
+  spec texts = values.map(stored => scaling.fixed_text(stored, places))
   claim every i in 0..values.size {
     every j in 0..i {
       if values[i] != values[j] and texts[i] == texts[j] { result.has(texts[i]) }
@@ -81,15 +80,15 @@ fn shared_texts(scaling: Scaling, places: Size, values: [Raw]) -> Set<Text> {
     }
   }
 
-  var first_values = Map<Text, Raw>(), shared = Set<Text>()
-  for at, raw in values {
+  var first_values = Map<Text, i128>(), shared = Set<Text>()
+  for at, stored in values {
     invariant every i in 0..at {
       first_values.get(texts[i]) is some(first) and (first == values[i] or shared.has(texts[i]))
     }
 
     invariant every text: Text {
       if first_values.get(text) is some(first) {
-        any i in 0..at { texts[i] == text and identical(values[i], first) }
+        any i in 0..at { texts[i] == text and values[i] == first }
       }
     }
 
@@ -103,8 +102,8 @@ fn shared_texts(scaling: Scaling, places: Size, values: [Raw]) -> Set<Text> {
       }
     }
 
-    rounded = scaling.fixed_text(raw, places)
-    if first_values.get_or_insert(rounded, raw) != raw { shared.add(rounded) }
+    rounded = scaling.fixed_text(stored, places)
+    if first_values.get_or_insert(rounded, stored) != stored { shared.add(rounded) }
   }
 
   shared

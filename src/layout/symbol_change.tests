@@ -323,6 +323,18 @@ test rounded_change {
   "1e-16,", 15, 1, 2            => "0.0000000000000001 -> 0.0000000000000002"
 }
 
+test "a float isn't rounded to its decimals" {
+  symbols = """
+    {header},decimals
+    gain,0,f32,big,,,,,a@b.c,2
+    limit,4,f16,big,2,1,,,a@b.c,2
+    fine,6,f16,big,0.001,,,,a@b.c,0
+    """
+  images = images_of("gain: 0x3e000000->0xffffffff  limit: 0x3e00->0x3c00  fine: 0x3c00->0x4000")
+  expect entries(symbols, images).map(text => copy text.lines()[1].trim())
+    == ["0.125 -> NaN(0xffffffff)", "4 -> 3", "0.001 -> 0.002"]
+}
+
 test "only the points that would look alike get more places" {
   // The first point would round like the last, but it isn't shown.
   symbols = "{header},decimals\ntrim,0,u8,,0.01,,,4,a@b.c,1"

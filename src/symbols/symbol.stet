@@ -43,7 +43,13 @@ pub data Symbol {
   owner: smtp.Address,
   row_axis: Text? = none,  // An axis is the name of the curve that has the breakpoints.
   column_axis: Text? = none,
-  decimals: Decimals? = none,  // An integer's physical values are rounded to this many places.
+  decimals: Decimals? = none,  // This is as the table gives it. See `rounding_places`.
+}
+
+// Returns how many places the symbol's values are rounded to, or none if they aren't. A float
+// ignores `decimals`, since its text is short enough as it is.
+pub fn Symbol.rounding_places(self) -> Decimals? {
+  if @encoding.element is :f16 | :f32 { none } else { @decimals }
 }
 
 pub fn Symbol.axis_name(self, direction: Direction) -> Str? {
