@@ -96,12 +96,15 @@ pub fn owner_report(comparison: Comparison, names: ImageNames, owned: OwnedSymbo
 
   var sections: List<Text> = [summary(comparison, names), owner_section(comparison, owned)]
   if not comparison.unmapped.is_empty() {
-    listing = if are_too_many_to_mail(comparison.unmapped) {
+    mailed = mailed_regions(comparison)
+    listing = if mailed.is_empty() {
       too_many_line(comparison.unmapped)
     } else {
-      comparison.unmapped.map(region_line).join("")
+      mailed.map(region_line).join("")
     }
 
+    // Without this step, the first claim takes the prover a minute.
+    prove listing == regions
     sections.push(unmapped_heading(comparison) + listing)
   }
 
@@ -111,8 +114,10 @@ pub fn owner_report(comparison: Comparison, names: ImageNames, owned: OwnedSymbo
 // Rebuilt code changes so many unmapped bytes that a relay would refuse a mail with them all.
 const max_mailed_unmapped_bytes = 1000
 
-pub fn are_too_many_to_mail(regions: [Span]) -> Bool {
-  regions.sum(region => region.size()) > max_mailed_unmapped_bytes
+// Returns the unmapped regions that a mail lists and has in its excerpts, which is all or none.
+pub fn mailed_regions(comparison: Comparison) -> [Span] {
+  unmapped_bytes = comparison.unmapped.sum(region => region.size())
+  if unmapped_bytes <= max_mailed_unmapped_bytes { comparison.unmapped } else { [] }
 }
 
 fn too_many_line(regions: [Span]) -> Text {

@@ -3,7 +3,6 @@ import smtp { Attachment, Mail, Mailbox }
 import comparing/comparison { Comparison }
 import comparing/owners { OwnedSymbols }
 import decoding/images { Side }
-import decoding/span { Span }
 import layout/hex
 import layout/report { ImageNames }
 
@@ -44,12 +43,7 @@ internal fn compose(
 }
 
 fn excerpt_file(comparison: Comparison, side: Side, owned: OwnedSymbols) -> Attachment {
-  regions: [Span] = if report.are_too_many_to_mail(comparison.unmapped) {
-    []
-  } else {
-    comparison.unmapped
-  }
-
+  regions = report.mailed_regions(comparison)
   Attachment {
     name: "{side}-hex.txt",
     media_type: "text/plain",
