@@ -52,11 +52,35 @@ fn scalar_change(comparison: Comparison, symbol: Symbol) -> Text {
 }
 
 fn curve_change(comparison: Comparison, symbol: Symbol) -> Text {
-  axes = use_as_axis(comparison, symbol) + axis_change(comparison, symbol, :row, "points")
-  changed = comparison.changed_elements(symbol)
-  count = share_text(changed, symbol, "point")
-  if changed.is_empty() { return "{axes}  {count} changed\n" }
+  use_as_axis(comparison, symbol)
+    + axis_change(comparison, symbol, :row, "points")
+    + own_change(comparison, symbol, "point", changed => point_table(comparison, symbol, changed))
+}
 
+fn map_change(comparison: Comparison, symbol: Symbol, rows: Int, columns: Int) -> Text {
+  axis_change(comparison, symbol, :row, "rows")
+    + axis_change(comparison, symbol, :column, "columns")
+    + own_change(comparison, symbol, "cell", changed => {
+      cell_grid(comparison, symbol, rows, columns, changed)
+    })
+}
+
+// Counts the points or cells that changed. If any did, `table_of` is given their indexes.
+fn own_change(
+  comparison: Comparison,
+  symbol: Symbol,
+  noun: Str,
+  table_of: fn([Int]) -> Text,
+) -> Text {
+  changed = comparison.changed_elements(symbol)
+  count = share_text(changed, symbol, noun)
+  if changed.is_empty() { return "  {count} changed\n" }
+
+  legend = if symbol.shape is :map(_, _) { " (marked *)" } else { "" }
+  "  {count} changed{legend}{in_units(symbol)}\n{table_of(changed)}"
+}
+
+fn point_table(comparison: Comparison, symbol: Symbol, changed: [Int]) -> Text {
   var rows: List<List<Text>> = if symbol.row_axis is none {
     [["point", "before", "after"]]
   } else {
@@ -64,7 +88,7 @@ fn curve_change(comparison: Comparison, symbol: Symbol) -> Text {
   }
 
   rows.append(point_rows(comparison, symbol, changed))
-  "{axes}  {count} changed{in_units(symbol)}\n{number_table(rows)}"
+  number_table(rows)
 }
 
 fn point_rows(comparison: Comparison, symbol: Symbol, indexes: [Int]) -> List<List<Text>> {
@@ -93,17 +117,17 @@ fn point_row(values: Numbers, breakpoints: Numbers?, index: Int) -> List<Text> {
   ["[{index}]", before_at, before, after_at, after]
 }
 
-fn map_change(comparison: Comparison, symbol: Symbol, rows: Int, columns: Int) -> Text {
-  axes = axis_change(comparison, symbol, :row, "rows")
-    + axis_change(comparison, symbol, :column, "columns")
-  changed = comparison.changed_elements(symbol)
-  count = share_text(changed, symbol, "cell")
-  if changed.is_empty() { return "{axes}  {count} changed\n" }
-
+fn cell_grid(
+  comparison: Comparison,
+  symbol: Symbol,
+  rows: Int,
+  columns: Int,
+  changed: [Int],
+) -> Text {
   values = Numbers.of(comparison, symbol)
   row_axis = Numbers.of_axis(comparison, symbol, :row)
   column_axis = Numbers.of_axis(comparison, symbol, :column)
-  cells = grid(
+  grid(
     rows,
     columns,
     changed,
@@ -113,7 +137,6 @@ fn map_change(comparison: Comparison, symbol: Symbol, rows: Int, columns: Int) -
     },
     (side, index) => values.text(side, index),
   )
-  "{axes}  {count} changed (marked *){in_units(symbol)}\n{cells}"
 }
 
 fn grid_label(breakpoints: Numbers?, side: Side, at: Int) -> Text {
