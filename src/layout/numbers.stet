@@ -2,26 +2,19 @@
 import comparing/comparison { Comparison }
 import decoding/images { Side }
 import decoding/scaling { Scaling }
-import symbols/symbol { Direction, Symbol }
+import symbols/symbol { Symbol }
 import ./grid { shown_cells }
 
 // Rounding can hide a change, as in 1.00 -> 1.00. So `ambiguous` has each rounded text that would
 // stand for two different stored values, and those get more places.
 internal data Numbers { comparison: read Comparison, symbol: read Symbol, ambiguous: Set<Text> }
 
+// This may have to round every breakpoint of an axis, so only call it for numbers that will be
+// shown.
 internal fn Numbers.of(comparison: Comparison, symbol: Symbol) -> Numbers {
   claim identical(result.comparison, comparison) and identical(result.symbol, symbol)
 
   Numbers { comparison, symbol, ambiguous: ambiguous_texts(comparison, symbol) }
-}
-
-// Returns the numbers of the symbol's axis in this direction, if it has one.
-internal fn Numbers.of_axis(
-  comparison: Comparison,
-  symbol: Symbol,
-  direction: Direction,
-) -> Numbers? {
-  Numbers.of(comparison, try comparison.symbol_table.axis(symbol, direction))
 }
 
 internal fn Numbers.text(self, side: Side, index: Int) -> Text {

@@ -105,7 +105,7 @@ fn point_rows(comparison: Comparison, symbol: Symbol, indexes: [Int]) -> List<Li
   }
 
   values = Numbers.of(comparison, symbol)
-  breakpoints = Numbers.of_axis(comparison, symbol, :row)
+  breakpoints = comparison.symbol_table.axis(symbol, :row).map(axis => Numbers.of(comparison, axis))
   indexes.map(index => point_row(values, breakpoints, index))
 }
 
@@ -125,16 +125,15 @@ fn cell_grid(
   changed: [Int],
 ) -> Text {
   values = Numbers.of(comparison, symbol)
-  row_axis = Numbers.of_axis(comparison, symbol, :row)
-  column_axis = Numbers.of_axis(comparison, symbol, :column)
+  breakpoints = Direction.all.map(direction => {
+    comparison.symbol_table.axis(symbol, direction).map(axis => Numbers.of(comparison, axis))
+  })
+
   grid(
     rows,
     columns,
     changed,
-    (side, direction, at) => match direction {
-      :row => grid_label(row_axis, side, at)
-      :column => grid_label(column_axis, side, at)
-    },
+    (side, direction, at) => grid_label(breakpoints[Int(direction)], side, at),
     (side, index) => values.text(side, index),
   )
 }
