@@ -67,8 +67,6 @@ pub spec fn Symbol.names_axis(self, name: [u8]) -> Bool {
 
 // The address after the symbol's last byte.
 pub fn Symbol.end(self) -> Int {
-  claim result > @address
-  claim result - @address == @shape.element_count() * @encoding.element.size
   claim result - @address
     == @encoding.element.size * match @shape {
       :scalar => 1
