@@ -10,9 +10,9 @@
 7. A finite float's number, entered again through the same factor and offset, gives the value that's stored.
 8. A value is always shown with its own row's and column's breakpoints, from the same image as the value.
 9. A number is rounded once, from the exact physical value, even for a 64-bit integer.
-10. A file of Intel HEX or S-records is never decoded as raw bytes, whatever its line ends, if more than half of it is records (not counting 00 and ff), or it's text with a record on a line of its own.
+10. A file of Intel HEX or S-records is never decoded as raw bytes, whatever its line ends, if more than half of it is records (not counting 00 and ff), or it's UTF-8 text with no zero byte and a record on a line of its own.
 11. Nobody gets a report on images of different sizes without the warning.
-12. Stray quotes never silently lose me a row that has all of its cells.
+12. Stray quotes never silently lose me a row from a table that's otherwise sound. Where a row is short of a cell, a swallowed row can pass as a note.
 
 ## Other rules
 ### Options and images
