@@ -98,6 +98,7 @@ pub fn Mailer.mail_owners(
       any done in 0..at { recipient_key(earlier) == owner_key(groups[done].owner) }
     }
 
+    // An owner is only skipped after a fault of the relay.
     invariant (relay_fault is not none) == has_relay_failed()
     invariant has_relay_failed() or every delivery in deliveries { was_tried(delivery.owner) }
 
