@@ -91,8 +91,9 @@ const motorola_layout = RecordLayout {
   min_size_byte: 3,
 }
 
-// The checksum isn't checked, since a damaged file isn't a raw image either.
-fn record_at_start(text: [u8]) -> Record? {
+// The checksum isn't checked, since a damaged file isn't a raw image either. This is inline
+// because it's called for every line or byte, and nearly always returns at once.
+inline fn record_at_start(text: [u8]) -> Record? {
   layout = match text {
     [':', ..] => intel_layout
     ['S', '0'..='9', ..] => motorola_layout
